@@ -1,0 +1,16 @@
+# Notes
+
+## Open questions about the spec
+- **Is a clock error one fixed offset, or can it drift?** We take the safer reading: a clock may be off by a different amount at each moment, within its bound. So each excursion may be longer than logged by twice the bound.
+- **Does time in a far band also spend the nearer bands' budgets?** We say no: each budget is for the time in that band alone.
+- **Which band pays when loggers side by side show different bands?** We don't pick one. The time counts toward the most of each band, toward the least of neither, and once in the total.
+- **Was a logger with the shipment for all of its log?** We assume so, between departure and arrival. Readings from a logger that was waiting in a depot have to be cut from its file first.
+
+## Rules that must always hold
+1. A shipment is never released if any clock error within the stated bounds could put it over a budget.
+2. Time that no logger covered, or that might be hiding at a handover, is never assumed safe.
+3. Loggers that ran side by side never charge a budget twice for the same minutes.
+4. An excursion that one logger saw is never excused by another logger, and no temperature outside the allowed range is free.
+5. What was really spent is never below the least or above the most that's reported.
+6. A shipment is held only when the worst case really is over a budget.
+7. A file that is missing, damaged or ambiguous gets no verdict.
