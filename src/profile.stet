@@ -1,6 +1,6 @@
 // A product's stability profile: the allowed temperatures, and a budget for every other one.
 
-type Degrees = Decimal(4)
+pub type Degrees = Decimal(4)
 const absolute_zero: Degrees = -273.15
 const hottest: Degrees = Degrees.units(Int.max_value())
 

@@ -90,6 +90,31 @@ pub fn TimeSet.complement(self, window: Span) -> TimeSet {
   TimeSet.of(holes)
 }
 
+// Returns the seconds that are within `margin` of this set.
+pub fn TimeSet.widened(self, margin: Size) -> TimeSet {
+  claim every second: Int {
+    result.has(second) == any near in second - margin..=second + margin { @has(near) }
+  }
+
+  prove every span in @spans {
+    every second in span.start - margin..span.end + margin {
+      @has(max(span.start, second - margin))
+    }
+  }
+
+  TimeSet.of(@spans.map(span => Span { start: span.start - margin, end: span.end + margin }))
+}
+
+// Returns the seconds that have nothing but this set within `margin` of them.
+pub fn TimeSet.narrowed(self, margin: Size) -> TimeSet {
+  claim every second: Int {
+    result.has(second) == every near in second - margin..=second + margin { @has(near) }
+  }
+
+  prove every span in @spans { not @has(span.start - 1) and not @has(span.end) }
+  TimeSet.of(@spans.map(span => Span { start: span.start + margin, end: span.end - margin }))
+}
+
 pub fn TimeSet.seconds_in(self, window: Span) -> Int {
   claim result == range_list(window.start, window.end).count(second => @has(second))
 
