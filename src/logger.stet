@@ -55,32 +55,35 @@ pub spec fn Logger.rules_out(self, stamp: Int, range: Range) -> Bool {
   }
 }
 
+pub spec fn Logger.may_show(self, second: Int, range: Range) -> Bool {
+  any stamp in second - @clock_error..=second + @clock_error { @shows(stamp, range) }
+}
+
+pub spec fn Logger.must_cover(self, second: Int) -> Bool {
+  every stamp in second - @clock_error..=second + @clock_error { @covers(stamp) }
+}
+
+pub spec fn Logger.must_rule_out(self, second: Int, range: Range) -> Bool {
+  every stamp in second - @clock_error..=second + @clock_error { @rules_out(stamp, range) }
+}
+
 // Returns the seconds at which some clock error has the log show `range`.
 pub fn Logger.might_show(self, range: Range) -> TimeSet {
-  claim every second: Int {
-    result.has(second)
-      == any stamp in second - @clock_error..=second + @clock_error { @shows(stamp, range) }
-  }
+  claim every second: Int { result.has(second) == @may_show(second, range) }
 
   @stamps_where(interval => interval.temperatures.meets(range)).widened(@clock_error)
 }
 
 // Returns the seconds that the logger covers whatever its clock error.
 pub fn Logger.surely_covers(self) -> TimeSet {
-  claim every second: Int {
-    result.has(second)
-      == every stamp in second - @clock_error..=second + @clock_error { @covers(stamp) }
-  }
+  claim every second: Int { result.has(second) == @must_cover(second) }
 
   @stamps_where(interval => not @is_silence(interval)).narrowed(@clock_error)
 }
 
 // Returns the seconds at which the logger is outside `range` whatever its clock error.
 pub fn Logger.surely_rules_out(self, range: Range) -> TimeSet {
-  claim every second: Int {
-    result.has(second)
-      == every stamp in second - @clock_error..=second + @clock_error { @rules_out(stamp, range) }
-  }
+  claim every second: Int { result.has(second) == @must_rule_out(second, range) }
 
   outside =
     @stamps_where(interval => not @is_silence(interval) and not interval.temperatures.meets(range))

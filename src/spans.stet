@@ -5,6 +5,8 @@ pub data Span { start: Int, end: Int }
 
 pub spec fn Span.has(self, second: Int) -> Bool { @start <= second < @end }
 
+pub spec fn Span.each_second(self) -> [Int] { range_list(@start, @end) }
+
 pub fn Span.seconds(self) -> Int { max(@end - @start, 0) }
 
 pub fn Span.within(self, window: Span) -> Span {
@@ -69,6 +71,14 @@ pub fn TimeSet.union(self, other: TimeSet) -> TimeSet {
   TimeSet.of(@spans + other.spans)
 }
 
+pub fn TimeSet.union_of(sets: [TimeSet]) -> TimeSet {
+  claim every second: Int {
+    result.has(second) == any set in sets { set.has(second) }
+  }
+
+  TimeSet.of(sets.flat_map(set => set.spans))
+}
+
 // Returns the seconds of `window` that aren't in this set.
 pub fn TimeSet.complement(self, window: Span) -> TimeSet {
   claim every second: Int {
@@ -88,6 +98,15 @@ pub fn TimeSet.complement(self, window: Span) -> TimeSet {
 
   holes.push(Span { start, end: window.end })
   TimeSet.of(holes)
+}
+
+// Returns the seconds of `window` that are in this set and not in the other.
+pub fn TimeSet.without(self, other: TimeSet, window: Span) -> TimeSet {
+  claim every second: Int {
+    result.has(second) == (window.has(second) and @has(second) and not other.has(second))
+  }
+
+  @complement(window).union(other).complement(window)
 }
 
 // Returns the seconds that are within `margin` of this set.
@@ -116,7 +135,7 @@ pub fn TimeSet.narrowed(self, margin: Size) -> TimeSet {
 }
 
 pub fn TimeSet.seconds_in(self, window: Span) -> Int {
-  claim result == range_list(window.start, window.end).count(second => @has(second))
+  claim result == window.each_second().count(second => @has(second))
 
   proof lengths_add_up(@spans, window)
   @spans.sum(span => span.within(window).seconds())
@@ -126,7 +145,7 @@ proof fn lengths_add_up(spans: [Span], window: Span) {
   require are_apart(spans)
   decreases spans.size
   claim spans.sum(span => max(min(span.end, window.end) - max(span.start, window.start), 0))
-    == range_list(window.start, window.end).count(second => any_has(spans, second))
+    == window.each_second().count(second => any_has(spans, second))
 
   if spans.is_empty() { return }
   lengths_add_up(spans[..spans.size - 1], window)

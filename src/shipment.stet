@@ -1,0 +1,102 @@
+// Joins a shipment's logs into one history, charges it to the budgets and gives the verdict.
+import ./logger { Logger }
+import ./profile { Band, Profile, Range }
+import ./spans { Span, TimeSet }
+
+// The trip is in true time, from departure to arrival.
+pub data Shipment { name: Text, trip: Span, profile: Profile, loggers: List<Logger> }
+
+// Bounds on a number of seconds.
+pub data Spent { least: Int, most: Int }
+
+pub data Charge { band: Band, spent: Spent }
+
+// There's a charge for each band. `total` is the time out of range, in any band.
+pub data Assessment { charges: List<Charge>, total: Spent }
+
+pub fn Charge.could_be_over(self) -> Bool { @spent.most > @band.budget }
+
+pub fn Assessment.is_released(self) -> Bool { not @charges.any(charge => charge.could_be_over()) }
+
+pub spec fn Shipment.may_be_uncovered(self, second: Int) -> Bool {
+  not any logger in @loggers { logger.must_cover(second) }
+}
+
+pub spec fn Shipment.may_show(self, second: Int, range: Range) -> Bool {
+  any logger in @loggers { logger.may_show(second, range) }
+}
+
+// With no logger, the shipment may be at any temperature.
+pub spec fn Shipment.may_be_in(self, second: Int, band: Band) -> Bool {
+  @may_be_uncovered(second) or @may_show(second, band.range)
+}
+
+pub spec fn Shipment.may_be_out(self, second: Int) -> Bool {
+  @may_be_uncovered(second) or any band in @profile.bands { @may_show(second, band.range) }
+}
+
+pub spec fn Shipment.must_be_out(self, second: Int) -> Bool {
+  any logger in @loggers { logger.must_rule_out(second, @profile.allowed) }
+}
+
+// The shipment is out of range, and no log allows any band but this one.
+pub spec fn Shipment.must_be_in(self, second: Int, band: Band) -> Bool {
+  @must_be_out(second)
+    and not any other in @profile.bands { other != band and @may_show(second, other.range) }
+}
+
+// Returns the seconds of the trip that some clock errors would leave with no logger.
+pub fn Shipment.gaps(self) -> TimeSet {
+  claim every second: Int {
+    result.has(second) == (@trip.has(second) and @may_be_uncovered(second))
+  }
+
+  TimeSet.union_of(@loggers.map(logger => logger.surely_covers())).complement(@trip)
+}
+
+// Returns the seconds at which some logger might show `range`, even outside the trip.
+pub fn Shipment.excursions(self, range: Range) -> TimeSet {
+  claim every second: Int { result.has(second) == @may_show(second, range) }
+
+  TimeSet.union_of(@loggers.map(logger => logger.might_show(range)))
+}
+
+fn Shipment.excursions_in_any(self, bands: [Band]) -> TimeSet {
+  claim every second: Int {
+    result.has(second) == any band in bands { @may_show(second, band.range) }
+  }
+
+  TimeSet.union_of(bands.map(band => @excursions(band.range)))
+}
+
+// One logger is enough, since another that stayed in range may have been in a better spot.
+fn Shipment.surely_out(self) -> TimeSet {
+  claim every second: Int { result.has(second) == @must_be_out(second) }
+
+  TimeSet.union_of(@loggers.map(logger => logger.surely_rules_out(@profile.allowed)))
+}
+
+fn Shipment.charge(self, band: Band) -> Charge {
+  claim result.band == band
+  claim result.spent.least == @trip.each_second().count(second => @must_be_in(second, band))
+  claim result.spent.most == @trip.each_second().count(second => @may_be_in(second, band))
+
+  elsewhere = @excursions_in_any(@profile.bands.filter(other => other != band))
+  least = @surely_out().without(elsewhere, @trip).seconds_in(@trip)
+  most = @excursions(band.range).union(@gaps()).seconds_in(@trip)
+  Charge { band, spent: Spent { least, most } }
+}
+
+fn Shipment.total(self) -> Spent {
+  claim result.least == @trip.each_second().count(second => @must_be_out(second))
+  claim result.most == @trip.each_second().count(second => @may_be_out(second))
+
+  Spent {
+    least: @surely_out().seconds_in(@trip),
+    most: @excursions_in_any(@profile.bands).union(@gaps()).seconds_in(@trip),
+  }
+}
+
+pub fn Shipment.assess(self) -> Assessment {
+  Assessment { charges: @profile.bands.map(band => @charge(band)), total: @total() }
+}

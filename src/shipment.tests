@@ -1,0 +1,72 @@
+import ./logger { Reading, intervals_between }
+import ./profile { Celsius, Step }
+
+// Reads every 10 seconds, from `start`.
+fn logger(start: Int, clock_error: Size, temperatures: [Celsius]) -> Logger {
+  readings = List.filled_by(temperatures.size, i => Reading {
+    stamp: start + 10 * i,
+    temperature: temperatures[i],
+  })
+
+  Logger { name: "a", clock_error, max_interval: 10, intervals: intervals_between(readings) }
+}
+
+// The bands are below 2, from 8 to 15 and above 15, and all have the same budget.
+fn assessed(arrival: Int, budget: Size, loggers: [Logger]) -> Assessment {
+  endless = Step { edge: none, budget }
+  profile = Profile(2, 8, [endless], [Step { edge: 15, budget }, endless])
+  Shipment { name: "s", trip: Span { start: 0, end: arrival }, profile, loggers }.assess()
+}
+
+fn Assessment.bounds(self) -> List<(Int, Int)> {
+  @charges.map(charge => (charge.spent.least, charge.spent.most))
+}
+
+test "a trip that's covered and in range spends nothing" {
+  assessment = assessed(20, 0, [logger(-10, 10, [5, 2, 8, 5, 5])])
+  expect assessment.bounds() == [(0, 0), (0, 0), (0, 0)]
+  expect assessment.is_released()
+}
+
+test "a budget may be spent to the last second, and clock error counts against it" {
+  log: List<Celsius> = [5, 5, 5, 9, 9, 5, 5, 5]
+  expect assessed(50, 30, [logger(-10, 0, log)]).is_released()
+  expect not assessed(50, 29, [logger(-10, 0, log)]).is_released()
+
+  drifting = assessed(50, 30, [logger(-10, 1, log)])
+  expect drifting.bounds() == [(0, 0), (8, 32), (0, 0)]
+  expect not drifting.is_released()
+}
+
+test "logs that overlap by less than their clock errors may hide a gap" {
+  first = logger(-10, 6, [5, 5, 5, 5, 5])
+  expect assessed(50, 0, [first, logger(20, 4, [5, 5, 5, 5, 5])]).is_released()
+
+  hidden = assessed(50, 0, [first, logger(20, 5, [5, 5, 5, 5, 5])])
+  expect hidden.bounds() == [(0, 1), (0, 1), (0, 1)]
+  expect hidden.total == Spent { least: 0, most: 1 }
+  expect not hidden.is_released()
+}
+
+test "time before the first log and after the last is charged to every band" {
+  expect assessed(50, 99, [logger(10, 0, [5, 5])]).bounds() == [(0, 40), (0, 40), (0, 40)]
+  expect assessed(50, 99, []).bounds() == [(0, 50), (0, 50), (0, 50)]
+}
+
+test "time outside the trip is charged only if clock error could bring it inside" {
+  log: List<Celsius> = [12, 12, 5, 5, 5, 12]
+  expect assessed(20, 0, [logger(-20, 0, log)]).is_released()
+  expect assessed(20, 0, [logger(-20, 3, log)]).bounds() == [(0, 0), (0, 6), (0, 0)]
+}
+
+test "a second logger neither doubles an excursion nor excuses it" {
+  beside: Celsius = each(5, 12)
+  assessment = assessed(10, 99, [logger(0, 0, [9, 9]), logger(0, 0, [beside, beside])])
+  expect assessment.bounds() == [(0, 0), (10, 10), (0, 0)]
+}
+
+test "when loggers show different bands, either may pay, and the total counts the time once" {
+  assessment = assessed(10, 99, [logger(0, 0, [9, 9]), logger(0, 0, [20, 20])])
+  expect assessment.bounds() == [(0, 0), (0, 10), (0, 10)]
+  expect assessment.total == Spent { least: 10, most: 10 }
+}
