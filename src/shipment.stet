@@ -45,6 +45,15 @@ pub spec fn Shipment.must_be_in(self, second: Int, band: Band) -> Bool {
     and not any other in @profile.bands { other != band and @may_show(second, other.range) }
 }
 
+// These count the trip's seconds, so a second counts once however many loggers saw it.
+pub spec fn Shipment.least_time_in(self, band: Band) -> Int {
+  @trip.each_second().count(second => @must_be_in(second, band))
+}
+
+pub spec fn Shipment.most_time_in(self, band: Band) -> Int {
+  @trip.each_second().count(second => @may_be_in(second, band))
+}
+
 // Returns the seconds of the trip that some clock errors would leave with no logger.
 pub fn Shipment.gaps(self) -> TimeSet {
   claim every second: Int {
@@ -78,8 +87,8 @@ fn Shipment.surely_out(self) -> TimeSet {
 
 fn Shipment.charge(self, band: Band) -> Charge {
   claim result.band == band
-  claim result.spent.least == @trip.each_second().count(second => @must_be_in(second, band))
-  claim result.spent.most == @trip.each_second().count(second => @may_be_in(second, band))
+  claim result.spent.least == @least_time_in(band)
+  claim result.spent.most == @most_time_in(band)
 
   elsewhere = @excursions_in_any(@profile.bands.filter(other => other != band))
   least = @surely_out().without(elsewhere, @trip).seconds_in(@trip)
@@ -98,5 +107,13 @@ fn Shipment.total(self) -> Spent {
 }
 
 pub fn Shipment.assess(self) -> Assessment {
+  claim result.charges.map(charge => charge.band) == @profile.bands
+  claim every charge in result.charges {
+    charge.spent.least == @least_time_in(charge.band)
+      and charge.spent.most == @most_time_in(charge.band)
+  }
+
+  claim result.is_released() == every band in @profile.bands { @most_time_in(band) <= band.budget }
+
   Assessment { charges: @profile.bands.map(band => @charge(band)), total: @total() }
 }

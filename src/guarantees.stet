@@ -1,0 +1,112 @@
+// What an assessment promises about the shipment's real history, which nobody knows.
+import ./profile { Band, Celsius, Range }
+import ./shipment { Shipment }
+
+// The truth about one second: the temperature, and what each logger's clock showed.
+pub data Truth { temperature: Celsius, stamps: List<Int> }
+
+// Says whether the logs and the clock bounds leave room for this truth.
+pub spec fn fits(shipment: Shipment, second: Int, truth: Truth) -> Bool {
+  Truth { temperature, stamps } = truth
+  loggers = shipment.loggers
+  allowed = shipment.profile.allowed
+  if stamps.size != loggers.size { return false }
+
+  clocks_are_in_bounds = every i, logger in loggers {
+    second - logger.clock_error <= stamps[i] <= second + logger.clock_error
+  }
+
+  is_covered = any i, logger in loggers { logger.covers(stamps[i]) }
+  is_shown = any i, logger in loggers {
+    logger.shows(stamps[i], Range { low: temperature, high: temperature })
+  }
+
+  is_seen_out = any i, logger in loggers { logger.rules_out(stamps[i], allowed) }
+
+  clocks_are_in_bounds
+    and (is_shown or not is_covered)
+    and not (is_seen_out and allowed.has(temperature))
+}
+
+pub spec fn is_possible(shipment: Shipment, history: fn(Int) -> Truth) -> Bool {
+  every second in shipment.trip.start..shipment.trip.end { fits(shipment, second, history(second)) }
+}
+
+pub spec fn time_in(range: Range, shipment: Shipment, history: fn(Int) -> Truth) -> Int {
+  shipment.trip.each_second().count(second => range.has(history(second).temperature))
+}
+
+pub spec fn time_out_of_range(shipment: Shipment, history: fn(Int) -> Truth) -> Int {
+  allowed = shipment.profile.allowed
+  shipment.trip.each_second().count(second => not allowed.has(history(second).temperature))
+}
+
+pub proof fn real_time_is_within_the_bounds(shipment: Shipment, history: fn(Int) -> Truth) {
+  require is_possible(shipment, history)
+  claim every charge in shipment.assess().charges {
+    charge.spent.least <= time_in(charge.band.range, shipment, history) <= charge.spent.most
+  }
+
+  prove every band in shipment.profile.bands {
+    shipment.least_time_in(band)
+      <= time_in(band.range, shipment, history)
+      <= shipment.most_time_in(band)
+  } by {
+    band_is_bounded(shipment, band, history)
+  }
+}
+
+pub proof fn real_total_is_within_the_bounds(shipment: Shipment, history: fn(Int) -> Truth) {
+  require is_possible(shipment, history)
+  claim shipment.assess().total.least <= time_out_of_range(shipment, history)
+  claim shipment.assess().total.most >= time_out_of_range(shipment, history)
+
+  trip_is_bounded(shipment, history)
+}
+
+pub proof fn nothing_over_budget_is_released(shipment: Shipment, history: fn(Int) -> Truth) {
+  require is_possible(shipment, history)
+  claim if shipment.assess().is_released() {
+    every band in shipment.profile.bands { time_in(band.range, shipment, history) <= band.budget }
+  }
+
+  real_time_is_within_the_bounds(shipment, history)
+}
+
+spec fn is_bounded(shipment: Shipment, second: Int, temperature: Celsius) -> Bool {
+  in_total = if shipment.profile.allowed.has(temperature) {
+    not shipment.must_be_out(second)
+  } else {
+    shipment.may_be_out(second)
+  }
+
+  in_total and every band in shipment.profile.bands {
+    if band.range.has(temperature) {
+      shipment.may_be_in(second, band)
+    } else {
+      not shipment.must_be_in(second, band)
+    }
+  }
+}
+
+proof fn each_second_is_bounded(shipment: Shipment, second: Int, truth: Truth) {
+  require fits(shipment, second, truth)
+  claim is_bounded(shipment, second, truth.temperature)
+}
+
+proof fn trip_is_bounded(shipment: Shipment, history: fn(Int) -> Truth) {
+  require is_possible(shipment, history)
+  claim every second in shipment.trip.each_second() {
+    is_bounded(shipment, second, history(second).temperature)
+  } by {
+    each_second_is_bounded(shipment, second, history(second))
+  }
+}
+
+proof fn band_is_bounded(shipment: Shipment, band: Band, history: fn(Int) -> Truth) {
+  require is_possible(shipment, history), shipment.profile.bands.has(band)
+  claim shipment.least_time_in(band) <= time_in(band.range, shipment, history)
+  claim shipment.most_time_in(band) >= time_in(band.range, shipment, history)
+
+  trip_is_bounded(shipment, history)
+}
