@@ -1,0 +1,43 @@
+const start = "time,celsius\n1970-01-01T00:01:00Z,5\n"
+
+fn complaint(text: Str) -> Text {
+  _ = parse(text) catch e { return "{e}" }
+  "accepted"
+}
+
+test "a spreadsheet's export is read, whatever the order of its columns" {
+  text = "\u{feff}celsius,note,time\r\n -0.0625,\"a, b\",1970-01-01 00:01:00Z\r\n\r\n8,,1970-01-01T01:02:00+01:00\r\n"
+  expect parse(text)
+    == [Reading { stamp: 60, temperature: -0.0625 }, Reading { stamp: 120, temperature: 8 }]
+}
+
+test "a temperature that's missing or impossible is refused" {
+  cell = each("", "ERR", "NaN", "-999", "8.00001", "1e99")
+  expect parse("{start}1970-01-01T00:02:00Z,{cell}\n") fails csv.RecordError {
+    column: "celsius",
+    line: 3,
+    ..,
+  }
+}
+
+test "a clock that stands still or goes back is refused" {
+  time = each("00:01:00", "00:00:59")
+  expect complaint("{start}1970-01-01T{time}Z,5\n")
+    == "line 3: the time isn't later than the one before it"
+}
+
+test "a log that's too short, cut off or in another unit is refused" {
+  expect parse(each("time,celsius\n", start)) fails LogError.too_few_readings
+  expect parse("{start}1970-01-01T00:02:00Z,3") fails LogError.cut_short
+  expect parse(start.replace("celsius", "fahrenheit")) fails csv.RecordError {
+    column: "celsius",
+    ..,
+  }
+}
+
+test "a decimal comma isn't read as a smaller number" {
+  expect parse("{start}1970-01-01T00:02:00Z,8,9\n") fails csv.ParseError {
+    kind: :wrong_cell_count,
+    ..,
+  }
+}
