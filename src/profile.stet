@@ -31,6 +31,10 @@ pub table ProfileError | message: Str {
   warmer_out_of_order  | `each band in "warmer" must reach above the allowed range and the band before it`
 }
 
+pub ProfileError is Shown {
+  fn text(self) -> Text { @message }
+}
+
 spec fn are_rising(bands: [Band]) -> Bool {
   every i, band in bands {
     every j in 0..i { bands[j].range.high < band.range.low }

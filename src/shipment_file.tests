@@ -1,0 +1,48 @@
+const sample = """
+  \{"shipment": "S-1", "departed": "1970-01-01T00:01:00Z", "arrived": "1970-01-01T00:03:00Z",
+   "allowed": \{"low": 2, "high": 8},
+   "colder": [\{"down_to": -0.5, "budget": "1m"}],
+   "warmer": [\{"up_to": 15, "budget": "1h"}, \{"budget": "5s"}],
+   "loggers": [\{"file": "a", "clock_error": "2s", "max_interval": "1m"},
+               \{"file": "b", "clock_error": "3s", "max_interval": "2m"}]}
+  """
+
+fn logs(files: [Str]) -> List<Log> {
+  readings = [0, 60].map(stamp => Reading { stamp, temperature: 5 })
+  files.map(file => Log { file, readings })
+}
+
+test "each logger gets its own bounds and each band its budget, in any order of files" {
+  shipment = parse(sample, logs(each(["a", "b"], ["b", "a"])))
+  expect shipment.trip == Span { start: 60, end: 180 }
+  expect shipment.profile.bands.map(band => "{shipment.profile.name_of(band)}: {band.budget}") == [
+    "below -0.5 °C: 0",
+    "below 2 down to -0.5 °C: 60",
+    "above 8 up to 15 °C: 3600",
+    "above 15 °C: 5",
+  ]
+  expect shipment.loggers.map(logger => "{logger.name} {logger.clock_error} {logger.max_interval}")
+    == ["a 2 60", "b 3 120"]
+}
+
+test "the logs that are given have to be just those that are listed" {
+  expect parse(sample, logs(["a"])) fails DescriptionError.not_given("b")
+  expect parse(sample, logs(["a", "b", "c"])) fails DescriptionError.not_listed("c")
+  expect parse(sample, logs(["a", "b", "a"])) fails DescriptionError.given_twice("a")
+  expect parse(sample.replace(`"b"`, `"a"`), logs(["a"])) fails DescriptionError.listed_twice("a")
+}
+
+test "a trip that takes no time would spend nothing, so it's refused" {
+  text = sample.replace("00:03:00", each("00:01:00", "00:00:00"))
+  expect parse(text, logs(["a", "b"])) fails DescriptionError.no_trip
+}
+
+test "a field that's misspelled, repeated, missing or negative is refused" {
+  (good, bad) = each(
+    (`"up_to"`, `"upto"`),
+    (`"budget": "5s"`, `"budget": "5s", "budget": "5h"`),
+    (`"clock_error": "2s",`, ""),
+    (`"2s"`, `"-2s"`),
+  )
+  expect parse(sample.replace(good, bad), logs(["a", "b"])) fails json.Error { .. }
+}
