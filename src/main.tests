@@ -1,0 +1,82 @@
+// These tests run the real main on a simulated machine.
+import server/scenarios { CommandResult, run_command, start_command, write_file }
+
+// Each reading is a time of day and a temperature, as in "08:00 5".
+fn log(readings: [Str]) -> Text {
+  "time,celsius\n"
+    + readings.map(reading => "2027-01-04T{reading.replace(" ", ":00Z,")}\n").join("")
+}
+
+fn description(clock_error: Str, budget: Str = "2h") -> Text {
+  """
+    \{"shipment": "S-1", "departed": "2027-01-04T08:00:00Z", "arrived": "2027-01-04T11:00:00Z",
+     "allowed": \{"low": 2, "high": 8},
+     "warmer": [\{"budget": "{budget}"}],
+     "loggers": [\{"file": "van.csv", "clock_error": "{clock_error}", "max_interval": "1h"},
+                 \{"file": "air.csv", "clock_error": "1m", "max_interval": "1h"}]}
+    """
+}
+
+const command = "s.json van.csv logs/air.csv"
+
+// The two logs overlap by five minutes.
+fn with_tool(scene: fn()) {
+  scenarios.run(main, autostart: false, () => {
+    write_file("s.json", description("4m"))
+    write_file("van.csv", log(["07:30 5", "08:20 5", "08:30 9", "08:50 11", "09:00 5", "09:35 5"]))
+    write_file("logs/air.csv", log(["09:30 5", "10:30 4", "11:30 5"]))
+    scene()
+  })
+}
+
+test "a shipment that's within budget is released" with scenarios {
+  with_tool(() => {
+    expect run_command(command) == CommandResult {
+      stdout: """
+        RELEASE: S-1
+        Trip: 2027-01-04T08:00:00Z to 2027-01-04T11:00:00Z (3h)
+        Allowed: 2 to 8 °C
+
+        Band                Budget  Least  Most  Standing
+        below 2 °C              0s     0s    0s  at least 0s left
+        above 8 °C              2h    12m   48m  at least 1h 12m left
+        Total out of range            12m   48m
+
+        """,
+    }
+  })
+}
+
+test "one more second of clock error could hide a gap, and holds it" with scenarios {
+  with_tool(() => {
+    write_file("s.json", description("4m1s"))
+    outcome = run_command(command)
+    expect outcome.exit_code == 1
+    expect outcome.stdout.starts_with("HOLD: S-1\n")
+    expect outcome.stdout.contains("MAY BE OVER by 1s\n")
+  })
+}
+
+fn no_verdict(reason: Str) -> CommandResult {
+  CommandResult { exit_code: 2, stderr: "excursions: {reason}\n" }
+}
+
+test "bad input gets no verdict, and the message names the file" with scenarios {
+  with_tool(() => {
+    expect run_command("s.json lost.csv") == no_verdict("lost.csv: no such file or folder")
+    expect run_command("s.json van.csv")
+      == no_verdict(`s.json: air.csv is listed in "loggers", but that log wasn't given`)
+
+    write_file("van.csv", log(["08:00 5", "07:00 5"]))
+    expect run_command(command)
+      == no_verdict("van.csv: line 3: the time isn't later than the one before it")
+  })
+}
+
+test "a release whose report was lost is no verdict" with scenarios {
+  with_tool(() => {
+    process = start_command(command)
+    process.close_output()
+    expect process.wait_for_exit(1m) == 2
+  })
+}
