@@ -38,9 +38,16 @@ test "a shipment that's within budget is released" with scenarios {
         Allowed: 2 to 8 °C
 
         Band                Budget  Least  Most  Standing
-        below 2 °C              0s     0s    0s  at least 0s left
+        below 2 °C              0s     0s    0s  nothing spent
         above 8 °C              2h    12m   48m  at least 1h 12m left
         Total out of range            12m   48m
+
+        Earliest start        Latest end            Up to  What may have happened
+        2027-01-04T08:16:00Z  2027-01-04T09:04:00Z    48m  above 8 °C: van.csv
+
+        Logger   First reading         Last reading          Clock error  Max interval
+        van.csv  2027-01-04T07:30:00Z  2027-01-04T09:35:00Z           4m            1h
+        air.csv  2027-01-04T09:30:00Z  2027-01-04T11:30:00Z           1m            1h
 
         """,
     }

@@ -1,12 +1,18 @@
 // Words an assessment for the reviewer.
 import printf
 import unicode
+import ./history
 import ./profile { degrees }
 import ./shipment { Assessment, Charge, Shipment }
 import ./times { Instant, length_text }
 
 pub fn write(shipment: Shipment, assessment: Assessment) -> Text {
-  [heading(shipment, assessment), budget_table(shipment, assessment)].join("\n")
+  [
+    heading(shipment, assessment),
+    budget_table(shipment, assessment),
+    history_table(shipment),
+    logger_table(shipment),
+  ].join("\n")
 }
 
 fn heading(shipment: Shipment, assessment: Assessment) -> Text {
@@ -40,13 +46,52 @@ fn budget_table(shipment: Shipment, assessment: Assessment) -> Text {
 
 fn standing(charge: Charge) -> Text {
   budget = charge.band.budget
-  if not charge.could_be_over() {
+  if charge.spent.most == 0 {
+    "nothing spent"
+  } else if not charge.could_be_over() {
     "at least {length_text(budget - charge.spent.most)} left"
   } else if charge.spent.least > budget {
     "OVER by at least {length_text(charge.spent.least - budget)}"
   } else {
     "MAY BE OVER by {length_text(charge.spent.most - budget)}"
   }
+}
+
+fn history_table(shipment: Shipment) -> Text {
+  events = history.events(shipment)
+  if events.is_empty() {
+    return "The whole trip was covered and in range, whatever the clocks.\n"
+  }
+
+  var rows: List<List<Text>> = [["Earliest start", "Latest end", "Up to", "What may have happened"]]
+  for event in events {
+    span = event.span
+    rows.push([
+      time_text(span.start),
+      time_text(span.end),
+      length_text(span.seconds()),
+      event.description,
+    ])
+  }
+
+  unicode.format_table(rows, [:left, :left, :right])
+}
+
+fn logger_table(shipment: Shipment) -> Text {
+  var rows: List<List<Text>> = [
+    ["Logger", "First reading", "Last reading", "Clock error", "Max interval"],
+  ]
+  for logger in shipment.loggers {
+    rows.push([
+      logger.name,
+      time_text(logger.intervals[0].stamps.start),
+      time_text(logger.intervals[logger.intervals.size - 1].stamps.end),
+      length_text(logger.clock_error),
+      length_text(logger.max_interval),
+    ])
+  }
+
+  unicode.format_table(rows, [:left, :left, :left, :right, :right])
 }
 
 fn time_text(second: Int) -> Text { Instant { second }.text() }

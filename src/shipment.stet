@@ -117,3 +117,8 @@ pub fn Shipment.assess(self) -> Assessment {
 
   Assessment { charges: @profile.bands.map(band => @charge(band)), total: @total() }
 }
+
+// The same shipment if every stamp were right, for showing what clock error adds.
+pub fn Shipment.with_exact_clocks(self) -> Shipment {
+  Shipment { ..self, loggers: @loggers.map(logger => Logger { ..logger, clock_error: 0 }) }
+}

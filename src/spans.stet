@@ -134,6 +134,11 @@ pub fn TimeSet.narrowed(self, margin: Size) -> TimeSet {
   TimeSet.of(@spans.map(span => Span { start: span.start + margin, end: span.end - margin }))
 }
 
+pub fn TimeSet.overlaps(self, window: Span) -> Bool {
+  first = @spans.partition_point(span => span.end <= window.start)
+  @spans.get(first) is some(span) and span.within(window).seconds() > 0
+}
+
 pub fn TimeSet.seconds_in(self, window: Span) -> Int {
   claim result == window.each_second().count(second => @has(second))
 

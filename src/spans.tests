@@ -31,4 +31,5 @@ test "each operation agrees with looking at every second" (
   }
 
   expect both.seconds_in(window) == count
+  expect both.overlaps(window) == (count > 0)
 }
