@@ -61,6 +61,29 @@ test "one more second of clock error could hide a gap, and holds it" with scenar
     expect outcome.exit_code == 1
     expect outcome.stdout.starts_with("HOLD: S-1\n")
     expect outcome.stdout.contains("MAY BE OVER by 1s\n")
+    expect outcome.stdout.contains("1s  gap hidden by clock error, after van.csv, before air.csv\n")
+    expect outcome.stdout.contains("""
+      Held for    Readings  + Gaps  + Clock error  = Most  Budget
+      below 2 °C        0s      0s             1s      1s      0s
+      Clock error decides this: with exact clocks, every budget would be met.
+      In a gap the temperature could be anything, so every band is charged for it.
+      """)
+  })
+}
+
+test "a hold says how much comes from readings, from gaps and from clock error" with scenarios {
+  with_tool(() => {
+    write_file("s.json", description("4m", budget: "10m"))
+    write_file("logs/air.csv", log(["09:42 5", "10:30 4", "11:30 5"]))
+    outcome = run_command(command)
+    expect outcome.exit_code == 1
+    expect outcome.stdout.contains("  OVER by at least 2m\n")
+    expect outcome.stdout.contains("""
+      Held for    Readings  + Gaps  + Clock error  = Most  Budget
+      below 2 °C        0s      7m             5m     12m      0s
+      above 8 °C       40m      7m            13m      1h     10m
+      In a gap
+      """)
   })
 }
 

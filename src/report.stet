@@ -7,12 +7,11 @@ import ./shipment { Assessment, Charge, Shipment }
 import ./times { Instant, length_text }
 
 pub fn write(shipment: Shipment, assessment: Assessment) -> Text {
-  [
-    heading(shipment, assessment),
-    budget_table(shipment, assessment),
-    history_table(shipment),
-    logger_table(shipment),
-  ].join("\n")
+  var sections: List<Text> = [heading(shipment, assessment), budget_table(shipment, assessment)]
+  if not assessment.is_released() { sections.push(reasons_to_hold(shipment, assessment)) }
+  sections.push(history_table(shipment))
+  sections.push(logger_table(shipment))
+  sections.join("\n")
 }
 
 fn heading(shipment: Shipment, assessment: Assessment) -> Text {
@@ -55,6 +54,39 @@ fn standing(charge: Charge) -> Text {
   } else {
     "MAY BE OVER by {length_text(charge.spent.most - budget)}"
   }
+}
+
+// Splits the most of each band that could be over into three causes, which add up to it.
+fn reasons_to_hold(shipment: Shipment, assessment: Assessment) -> Text {
+  exact = shipment.with_exact_clocks()
+  as_stamped = exact.assess()
+  var rows: List<List<Text>> = [
+    ["Held for", "Readings", "+ Gaps", "+ Clock error", "= Most", "Budget"],
+  ]
+  for i, charge in assessment.charges {
+    if not charge.could_be_over() { continue }
+    from_readings = exact.excursions(charge.band.range).seconds_in(shipment.trip)
+    with_gaps = as_stamped.charges[i].spent.most
+    rows.push([
+      shipment.profile.name_of(charge.band),
+      length_text(from_readings),
+      length_text(with_gaps - from_readings),
+      length_text(charge.spent.most - with_gaps),
+      length_text(charge.spent.most),
+      length_text(charge.band.budget),
+    ])
+  }
+
+  var text = unicode.format_table(rows, [:left, :right, :right, :right, :right, :right])
+  if as_stamped.is_released() {
+    text += "Clock error decides this: with exact clocks, every budget would be met.\n"
+  }
+
+  if not shipment.gaps().spans.is_empty() {
+    text += "In a gap the temperature could be anything, so every band is charged for it.\n"
+  }
+
+  text
 }
 
 fn history_table(shipment: Shipment) -> Text {
