@@ -1,0 +1,43 @@
+#!/bin/sh
+# Runs the built program on a million readings: two loggers side by side, each read every minute
+# of 2027. Both are at 12 °C for two readings in every hour.
+set -e
+
+awk 'BEGIN {
+  split("31 28 31 30 31 30 31 31 30 31 30 31", days)
+  print "time,celsius"
+  for (month = 1; month <= 12; month++)
+    for (day = 1; day <= days[month]; day++)
+      for (hour = 0; hour < 24; hour++)
+        for (minute = 0; minute < 60; minute++)
+          printf "2027-%02d-%02dT%02d:%02d:00Z,%d\n", month, day, hour, minute,
+            (minute == 30 || minute == 31) ? 12 : 5
+}' > a.csv
+cp a.csv b.csv
+
+# Takes the budget for time above 8 °C, and the exit code to expect.
+review() {
+  cat > shipment.json <<END
+{"shipment": "year", "departed": "2027-01-01T01:00:00Z", "arrived": "2027-12-31T23:00:00Z",
+ "allowed": {"low": 2, "high": 8}, "warmer": [{"budget": "$1"}],
+ "loggers": [{"file": "a.csv", "clock_error": "15s", "max_interval": "1m"},
+             {"file": "b.csv", "clock_error": "30s", "max_interval": "1m"}]}
+END
+  code=0
+  "$PROGRAM" shipment.json a.csv b.csv > report || code=$?
+  test "$code" = "$2"
+}
+
+# There are 8,758 excursions, each of at least 30 seconds and at most 4 minutes.
+review 583h52m 0
+grep -q '^RELEASE: year$' report
+grep -q '^Total out of range  *72h 59m  *583h 52m$' report
+test "$(grep -c 'a.csv, b.csv$' report)" = 8758
+
+review 583h51m59s 1
+grep -q '^HOLD: year$' report
+grep -q 'MAY BE OVER by 1s$' report
+
+rm b.csv
+review 583h52m 2
+test ! -s report
