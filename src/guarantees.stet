@@ -1,6 +1,5 @@
 // What an assessment promises about the shipment's real history, which nobody knows.
-import ./profile { Band, Celsius, Range }
-import ./shipment { Shipment }
+part of shipment
 
 // The truth about one second: the temperature, and what each logger's clock showed.
 pub data Truth { temperature: Celsius, stamps: List<Int> }

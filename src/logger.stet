@@ -20,6 +20,14 @@ pub data Logger {
 pub fn intervals_between(readings: [Reading]) -> List<Interval> {
   require readings.size >= 2
 
+  // No reading is lost or moved.
+  claim result.size == readings.size - 1
+  claim every i, interval in result {
+    interval.stamps == Span { start: readings[i].stamp, end: readings[i + 1].stamp }
+      and interval.temperatures.has(readings[i].temperature)
+      and interval.temperatures.has(readings[i + 1].temperature)
+  }
+
   List.filled_by(readings.size - 1, i => {
     (first, next) = (readings[i], readings[i + 1])
     Interval {

@@ -16,7 +16,14 @@ pub data Range { low: Celsius, high: Celsius } where low <= high
 
 pub spec fn Range.has(self, temperature: Celsius) -> Bool { @low <= temperature <= @high }
 
-pub fn Range.meets(self, other: Range) -> Bool { @low <= other.high and other.low <= @high }
+pub fn Range.meets(self, other: Range) -> Bool {
+  claim result == any temperature: Celsius { @has(temperature) and other.has(temperature) }
+
+  // If they share any temperature, they share the higher of their lows.
+  spec start = max(@low, other.low)
+  prove if @low <= other.high and other.low <= @high { @has(start) and other.has(start) }
+  @low <= other.high and other.low <= @high
+}
 
 // The budget is in seconds.
 pub data Band { range: Range, budget: Size }

@@ -1,6 +1,8 @@
 // Joins a shipment's logs into one history, charges it to the budgets and gives the verdict.
+part guarantees
+
 import ./logger { Logger }
-import ./profile { Band, Profile, Range }
+import ./profile { Band, Celsius, Profile, Range }
 import ./spans { Span, TimeSet }
 
 // The trip is in true time, from departure to arrival.
