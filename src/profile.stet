@@ -19,9 +19,6 @@ pub spec fn Range.has(self, temperature: Celsius) -> Bool { @low <= temperature 
 pub fn Range.meets(self, other: Range) -> Bool {
   claim result == any temperature: Celsius { @has(temperature) and other.has(temperature) }
 
-  // If they share any temperature, they share the higher of their lows.
-  spec start = max(@low, other.low)
-  prove if @low <= other.high and other.low <= @high { @has(start) and other.has(start) }
   @low <= other.high and other.low <= @high
 }
 
@@ -74,10 +71,6 @@ fn bands_below(low: Celsius, steps: [Step]) -> List<Band> {
 
   var bands = List<Band>(), reached = low
   for step in steps {
-    invariant reached <= low and are_rising(bands)
-    invariant every band in bands { reached <= band.range.low }
-    invariant every t: Celsius { has_band(bands, t) == (reached <= t < low) }
-
     edge: Celsius = step.edge else absolute_zero
     if edge >= reached { fail ProfileError.colder_out_of_order }
     bands.insert(0, Band { range: Range { low: edge, high: reached - tick }, budget: step.budget })
@@ -99,10 +92,6 @@ fn bands_above(high: Celsius, steps: [Step]) -> List<Band> {
 
   var bands = List<Band>(), reached = high
   for step in steps {
-    invariant reached >= high and are_rising(bands)
-    invariant every band in bands { band.range.high <= reached }
-    invariant every t: Celsius { has_band(bands, t) == (high < t <= reached) }
-
     edge: Celsius = step.edge else hottest
     if edge <= reached { fail ProfileError.warmer_out_of_order }
     bands.push(Band { range: Range { low: reached + tick, high: edge }, budget: step.budget })

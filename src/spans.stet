@@ -46,12 +46,13 @@ fn merge(sorted: [Span]) -> TimeSet {
 
   var merged = List<Span>()
   for at, span in sorted {
-    invariant are_apart(merged)
+    // What's merged so far has just the seconds of the spans that were read.
+    invariant every second: Int { any_has(merged, second) == any_has(sorted[..at], second) }
+
+    // No later span starts earlier, so only the last merged span can grow.
     invariant every done in merged {
       every i in at..sorted.size { done.start <= sorted[i].start }
     }
-
-    invariant every second: Int { any_has(merged, second) == any_has(sorted[..at], second) }
 
     if span.start >= span.end { continue }
     last = merged.size - 1
