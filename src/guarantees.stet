@@ -72,6 +72,45 @@ pub proof fn nothing_over_budget_is_released(shipment: Shipment, history: fn(Int
   real_time_is_within_the_bounds(shipment, history)
 }
 
+// A reading in a band is charged to it, whatever the other readings and the other loggers say.
+pub proof fn no_reading_is_excused(
+  shipment: Shipment,
+  logger: Logger,
+  readings: [Reading],
+  at: Int,
+) {
+  require shipment.loggers.has(logger), is_log(readings), are_between(logger.intervals, readings)
+  require 0 <= at < readings.size, shipment.trip.start < readings[at].stamp < shipment.trip.end
+  claim every charge in shipment.assess().charges {
+    if charge.band.range.has(readings[at].temperature) { charge.spent.most > 0 }
+  }
+
+  spec interval = logger.intervals[max(at - 1, 0)]
+  spec second = if at == 0 { readings[at].stamp } else { readings[at].stamp - 1 }
+  prove interval.stamps.has(second) and interval.temperatures.has(readings[at].temperature)
+  prove every band in shipment.profile.bands {
+    if band.range.has(readings[at].temperature) {
+      logger.shows(second, band.range) and shipment.may_be_in(second, band)
+    }
+  }
+
+  prove shipment.trip.each_second()[second - shipment.trip.start] == second
+  prove every band in shipment.profile.bands {
+    if band.range.has(readings[at].temperature) { shipment.most_time_in(band) > 0 }
+  } by {
+    count_range(shipment.trip.each_second(), each => shipment.may_be_in(each, band))
+  }
+}
+
+// A log whose readings are all allowed shows no band, whatever its clock did.
+pub proof fn allowed_readings_show_no_band(profile: Profile, logger: Logger, readings: [Reading]) {
+  require are_between(logger.intervals, readings)
+  require every reading in readings { profile.allowed.has(reading.temperature) }
+  claim every band in profile.bands {
+    every second: Int { not logger.may_show(second, band.range) }
+  }
+}
+
 spec fn is_bounded(shipment: Shipment, second: Int, temperature: Celsius) -> Bool {
   in_total = if shipment.profile.allowed.has(temperature) {
     not shipment.must_be_out(second)

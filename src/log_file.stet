@@ -1,7 +1,7 @@
 // Reads a logger's CSV file. A doubtful row is refused and never skipped, as it may be the one
 // that shows an excursion.
 import csv
-import ./logger { Reading }
+import ./logger { Reading, is_log }
 import ./profile { Celsius }
 import ./times { Instant }
 
@@ -22,6 +22,8 @@ pub LogError is Shown {
 }
 
 pub fn parse(text: Str) -> List<Reading> {
+  claim if succeeds { is_log(result) and text.ends_with("\n") }
+
   var readings = List<Reading>(), reader = csv.named_reader(text, ',')
   while reader.next() {
     row = reader.decode<Row>(csv.RecordOptions { trim_cells: true })

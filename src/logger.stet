@@ -7,6 +7,11 @@ import ./spans { Span, TimeSet }
 
 pub data Reading { stamp: Int, temperature: Celsius }
 
+// A log has at least two readings, and each is later than the one before.
+pub spec fn is_log(readings: [Reading]) -> Bool {
+  readings.size >= 2 and every i in 1..readings.size { readings[i - 1].stamp < readings[i].stamp }
+}
+
 // From one reading to the next, the temperature may be anywhere between the two.
 pub data Interval { stamps: Span, temperatures: Range }
 
@@ -17,16 +22,23 @@ pub data Logger {
   intervals: List<Interval>,
 }
 
+// The interval runs from one reading to the other, and has just the temperatures between theirs.
+pub spec fn Interval.joins(self, first: Reading, next: Reading) -> Bool {
+  Range { low, high } = @temperatures
+  @stamps == Span { start: first.stamp, end: next.stamp }
+    and ((low, high) == (first.temperature, next.temperature)
+      or (low, high) == (next.temperature, first.temperature))
+}
+
+// No reading is lost or moved, and nothing is added to them.
+pub spec fn are_between(intervals: [Interval], readings: [Reading]) -> Bool {
+  intervals.size == readings.size - 1
+    and every i, interval in intervals { interval.joins(readings[i], readings[i + 1]) }
+}
+
 pub fn intervals_between(readings: [Reading]) -> List<Interval> {
   require readings.size >= 2
-
-  // No reading is lost or moved.
-  claim result.size == readings.size - 1
-  claim every i, interval in result {
-    interval.stamps == Span { start: readings[i].stamp, end: readings[i + 1].stamp }
-      and interval.temperatures.has(readings[i].temperature)
-      and interval.temperatures.has(readings[i + 1].temperature)
-  }
+  claim are_between(result, readings)
 
   List.filled_by(readings.size - 1, i => {
     (first, next) = (readings[i], readings[i + 1])

@@ -1,7 +1,7 @@
 // Joins a shipment's logs into one history, charges it to the budgets and gives the verdict.
 part guarantees
 
-import ./logger { Logger }
+import ./logger { Logger, Reading, are_between, is_log }
 import ./profile { Band, Celsius, Profile, Range }
 import ./spans { Span, TimeSet }
 
