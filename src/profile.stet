@@ -54,9 +54,62 @@ pub type Profile { pub readonly allowed: Range, pub readonly bands: List<Band> }
   claim are_rising(@bands)
   claim every temperature: Celsius { has_band(@bands, temperature) != @allowed.has(temperature) }
 
+// Where the first `count` steps end, going outward from `start`. `no_end` stands for a missing
+// edge.
+spec fn reach(start: Celsius, steps: [Step], count: Int, no_end: Celsius) -> Celsius {
+  if 0 < count <= steps.size { steps[count - 1].edge else no_end } else { start }
+}
+
+spec fn run_down(low: Celsius, steps: [Step]) -> Bool {
+  every i in 0..steps.size {
+    reach(low, steps, i + 1, absolute_zero) < reach(low, steps, i, absolute_zero)
+  }
+}
+
+spec fn run_up(high: Celsius, steps: [Step]) -> Bool {
+  every i in 0..steps.size {
+    reach(high, steps, i + 1, hottest) > reach(high, steps, i, hottest)
+  }
+}
+
+// The band is just what one of the steps reaches, with that step's budget, or it's all that lies
+// beyond them, with none.
+spec fn is_given_below(band: Band, low: Celsius, steps: [Step]) -> Bool {
+  any i in 0..=steps.size {
+    step = steps.get(i) else Step { edge: none, budget: 0 }
+    band.budget == step.budget
+      and band.range.low == (step.edge else absolute_zero)
+      and band.range.high + tick == reach(low, steps, i, absolute_zero)
+  }
+}
+
+spec fn is_given_above(band: Band, high: Celsius, steps: [Step]) -> Bool {
+  any i in 0..=steps.size {
+    step = steps.get(i) else Step { edge: none, budget: 0 }
+    band.budget == step.budget
+      and band.range.high == (step.edge else hottest)
+      and band.range.low - tick == reach(high, steps, i, hottest)
+  }
+}
+
+// This is the profile that the reviewer gave. None of the steps can be missing from it, since every
+// temperature that isn't allowed has a band.
+pub spec fn Profile.is_given_by(
+  self,
+  low: Celsius,
+  high: Celsius,
+  colder: [Step],
+  warmer: [Step],
+) -> Bool {
+  @allowed.low == low and @allowed.high == high and every band in @bands {
+    is_given_below(band, low, colder) or is_given_above(band, high, warmer)
+  }
+}
+
 // Temperatures beyond the last step on either side get a band with no budget.
 pub fn Profile.new(low: Celsius, high: Celsius, colder: [Step], warmer: [Step]) -> Profile {
-  claim if succeeds { result.allowed.low == low and result.allowed.high == high }
+  claim succeeds == (low <= high and run_down(low, colder) and run_up(high, warmer))
+  claim if succeeds { result.is_given_by(low, high, colder, warmer) }
 
   if low > high { fail ProfileError.allowed_is_backward }
   bands = bands_below(low, colder) + bands_above(high, warmer)
@@ -69,8 +122,16 @@ fn bands_below(low: Celsius, steps: [Step]) -> List<Band> {
     every t: Celsius { has_band(result, t) == (t < low) }
   }
 
+  claim succeeds == run_down(low, steps)
+  claim if succeeds {
+    every band in result { is_given_below(band, low, steps) }
+  }
+
   var bands = List<Band>(), reached = low
-  for step in steps {
+  for at, step in steps {
+    invariant reached == reach(low, steps, at, absolute_zero)
+    invariant every band in bands { is_given_below(band, low, steps) }
+
     edge: Celsius = step.edge else absolute_zero
     if edge >= reached { fail ProfileError.colder_out_of_order }
     bands.insert(0, Band { range: Range { low: edge, high: reached - tick }, budget: step.budget })
@@ -90,8 +151,16 @@ fn bands_above(high: Celsius, steps: [Step]) -> List<Band> {
     every t: Celsius { has_band(result, t) == (t > high) }
   }
 
+  claim succeeds == run_up(high, steps)
+  claim if succeeds {
+    every band in result { is_given_above(band, high, steps) }
+  }
+
   var bands = List<Band>(), reached = high
-  for step in steps {
+  for at, step in steps {
+    invariant reached == reach(high, steps, at, hottest)
+    invariant every band in bands { is_given_above(band, high, steps) }
+
     edge: Celsius = step.edge else hottest
     if edge <= reached { fail ProfileError.warmer_out_of_order }
     bands.push(Band { range: Range { low: reached + tick, high: edge }, budget: step.budget })
