@@ -1,6 +1,6 @@
 // Reads the reviewer's description of a shipment, and pairs its loggers with their files.
 import json { Json }
-import ./logger { Logger, Reading, intervals_between }
+import ./logger { Logger, Reading, are_between, intervals_between }
 import ./profile { Celsius, Profile, Step }
 import ./shipment { Shipment }
 import ./spans { Span }
@@ -45,7 +45,61 @@ pub DescriptionError is Shown {
   }
 }
 
+// The logger has this log's readings, and the bounds that are listed under the log's name.
+spec fn is_made_from(logger: Logger, log: Log, entries: [LoggerEntry]) -> Bool {
+  logger.name == log.file
+    and are_between(logger.intervals, log.readings)
+    and every entry in entries {
+      if entry.file == log.file {
+        logger.clock_error == entry.clock_error.seconds
+          and logger.max_interval == entry.max_interval.seconds
+      }
+    }
+}
+
+// Each log is a logger, and there are no others.
+spec fn are_made_from(loggers: [Logger], logs: [Log], entries: [LoggerEntry]) -> Bool {
+  loggers.size == logs.size
+    and every log in logs {
+      any logger in loggers { is_made_from(logger, log, entries) }
+    }
+    and every logger in loggers {
+      any log in logs { is_made_from(logger, log, entries) }
+    }
+}
+
+// The logs that are given are just those that are listed, once each.
+spec fn match_up(entries: [LoggerEntry], logs: [Log]) -> Bool {
+  every entry in entries {
+    entries.count(other => other.file == entry.file) == 1
+      and logs.count(log => log.file == entry.file) == 1
+  }
+    and every log in logs {
+      any entry in entries { entry.file == log.file }
+    }
+}
+
+spec fn describes(description: Description, logs: [Log], shipment: Shipment) -> Bool {
+  colder = description.colder.map(band => Step { edge: band.down_to, budget: band.budget.seconds })
+  warmer = description.warmer.map(band => Step { edge: band.up_to, budget: band.budget.seconds })
+  shipment.name == description.shipment
+    and shipment.trip.start == description.departed.second
+    and shipment.trip.end == description.arrived.second
+    and shipment.trip.start < shipment.trip.end
+    and shipment.profile.is_given_by(
+      description.allowed.low, description.allowed.high, colder, warmer,
+    )
+    and match_up(description.loggers, logs)
+    and are_made_from(shipment.loggers, logs, description.loggers)
+}
+
 pub fn parse(text: Str, logs: [Log]) -> Shipment {
+  claim if succeeds {
+    any json.decode_strict<Description>(read) returned description {
+      read == text.bytes and describes(description, logs, result)
+    }
+  }
+
   description = json.decode_strict<Description>(text)
   trip = Span { start: description.departed.second, end: description.arrived.second }
   if trip.end <= trip.start { fail DescriptionError.no_trip }
@@ -65,6 +119,9 @@ pub fn parse(text: Str, logs: [Log]) -> Shipment {
 }
 
 fn pair_up(entries: [LoggerEntry], logs: [Log]) -> List<Logger> {
+  claim succeeds == match_up(entries, logs)
+  claim if succeeds { are_made_from(result, logs, entries) }
+
   for entry in entries {
     file = entry.file
     if entries.count(other => other.file == file) > 1 { fail DescriptionError.listed_twice(file) }
@@ -84,5 +141,12 @@ fn pair_up(entries: [LoggerEntry], logs: [Log]) -> List<Logger> {
     }
   })
 
+  prove every i, a in entries {
+    every j, b in entries {
+      if a.file == b.file { i == j }
+    }
+  }
+
+  prove every i, log in logs { is_made_from(loggers[i], log, entries) }
   loggers.sorted_by(logger => (logger.intervals[0].stamps.start, logger.name[..]))
 }
