@@ -2,7 +2,7 @@
 part of shipment
 
 // The truth about one second: the temperature, and what each logger's clock showed.
-pub data Truth { temperature: Celsius, stamps: List<Int> }
+pub spec data Truth { temperature: Celsius, stamps: List<Int> }
 
 // Says whether the logs and the clock bounds leave room for this truth.
 pub spec fn fits(shipment: Shipment, second: Int, truth: Truth) -> Bool {

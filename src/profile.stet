@@ -9,6 +9,34 @@ const tick: Degrees = 0.0001
 
 pub type Celsius = Degrees where it >= absolute_zero, "can't be below absolute zero"
 
+// Returns the coldest temperature that's wanted, for proofs that have to name one.
+pub spec fn coldest(is_wanted: fn(Celsius) -> Bool) -> Celsius? {
+  claim if result is some(found) {
+    is_wanted(found)
+  } else {
+    every t: Celsius { not is_wanted(t) }
+  }
+
+  coldest_from(absolute_zero, is_wanted)
+}
+
+spec fn coldest_from(from: Celsius, is_wanted: fn(Celsius) -> Bool) -> Celsius? {
+  decreases hottest.units - from.units
+  claim if result is some(found) {
+    is_wanted(found)
+  } else {
+    every t: Celsius { t < from or not is_wanted(t) }
+  }
+
+  if is_wanted(from) {
+    from
+  } else if from == hottest {
+    none
+  } else {
+    coldest_from(from + tick, is_wanted)
+  }
+}
+
 pub fn degrees(temperature: Degrees) -> Text { temperature.text().without_trailing_zeros() }
 
 // Both ends are included.

@@ -1,8 +1,8 @@
 // Joins a shipment's logs into one history, charges it to the budgets and gives the verdict.
-part guarantees
+part guarantees, extremes
 
 import ./logger { Logger, Reading, are_between, is_log }
-import ./profile { Band, Celsius, Profile, Range }
+import ./profile { Band, Celsius, Profile, Range, coldest }
 import ./spans { Span, TimeSet }
 
 // The trip is in true time, from departure to arrival.
