@@ -1,4 +1,6 @@
-// The guarantees are about every history that fits the logs. This builds such a history.
+// The guarantees say that no history goes beyond the bounds. This builds one that reaches each
+// bound. So some history always fits the logs, the bounds can't be tighter, and no hold is
+// needless.
 part of shipment
 
 // What a history is steered toward, at every second.
@@ -30,6 +32,54 @@ pub proof fn some_history_always_fits(shipment: Shipment, aim: Aim) {
     }
   } by {
     clock_runs_forward(shipment.profile, aim, shipment.loggers[i], second)
+  }
+}
+
+pub proof fn each_bound_is_reached(shipment: Shipment) {
+  claim every charge in shipment.assess().charges {
+    band = charge.band
+    charge.spent.most
+        == time_in(band.range, shipment, second => steered(shipment, :into(band), second))
+      and charge.spent.least
+        == time_in(band.range, shipment, second => steered(shipment, :away_from(band), second))
+  }
+
+  prove every band in shipment.profile.bands {
+    shipment.most_time_in(band)
+        == time_in(band.range, shipment, second => steered(shipment, :into(band), second))
+      and shipment.least_time_in(band)
+        == time_in(band.range, shipment, second => steered(shipment, :away_from(band), second))
+  } by {
+    band_is_reached(shipment, band)
+  }
+}
+
+pub proof fn each_total_is_reached(shipment: Shipment) {
+  // A profile has no band only if it allows every temperature. A gap is then still in the most.
+  claim shipment.profile.bands.is_empty()
+    or shipment.assess().total.most
+      == time_out_of_range(shipment, second => steered(shipment, :out_of_range, second))
+  claim shipment.assess().total.least
+    == time_out_of_range(shipment, second => steered(shipment, :in_range, second))
+
+  if not shipment.profile.bands.is_empty() { aim_is_met_throughout(shipment, :out_of_range) }
+  aim_is_met_throughout(shipment, :in_range)
+}
+
+pub proof fn no_hold_is_needless(shipment: Shipment) {
+  claim shipment.assess().is_released() or any band in shipment.profile.bands {
+    is_realistic(shipment, second => steered(shipment, :into(band), second))
+      and time_in(band.range, shipment, second => steered(shipment, :into(band), second))
+        > band.budget
+  }
+
+  prove every band in shipment.profile.bands {
+    is_realistic(shipment, second => steered(shipment, :into(band), second))
+      and shipment.most_time_in(band)
+        == time_in(band.range, shipment, second => steered(shipment, :into(band), second))
+  } by {
+    some_history_always_fits(shipment, :into(band))
+    band_is_reached(shipment, band)
   }
 }
 
@@ -134,4 +184,101 @@ pub proof fn some_temperature_fits(shipment: Shipment, second: Int, stamps: [Int
   prove if not any i, logger in shipment.loggers { logger.covers(stamps[i]) } {
     fits(shipment, second, Truth { temperature: allowed.low, stamps })
   }
+}
+
+// What the assessment takes to be possible at this second.
+spec fn Aim.may_be_met(self, shipment: Shipment, second: Int) -> Bool {
+  match self {
+    :into(band) => shipment.may_be_in(second, band)
+    :away_from(band) => not shipment.must_be_in(second, band)
+    :out_of_range => shipment.may_be_out(second)
+    :in_range => not shipment.must_be_out(second)
+  }
+}
+
+spec fn Aim.belongs_to(self, profile: Profile) -> Bool {
+  match self {
+    :into(band) | :away_from(band) => profile.bands.has(band)
+    :out_of_range => not profile.bands.is_empty()
+    :in_range => true
+  }
+}
+
+spec fn can_meet(shipment: Shipment, aim: Aim, second: Int, stamps: [Int]) -> Bool {
+  any temperature: Celsius {
+    fits(shipment, second, Truth { temperature, stamps })
+      and aim.is_met_at(shipment.profile, temperature)
+  }
+}
+
+proof fn one_best_stamp_meets(shipment: Shipment, aim: Aim, second: Int, stamps: [Int]) {
+  require are_in_bounds(shipment, second, stamps), aim.belongs_to(shipment.profile)
+  require any i, logger in shipment.loggers { is_best(shipment.profile, aim, logger, stamps[i]) }
+  claim can_meet(shipment, aim, second, stamps)
+
+  prove every i, logger in shipment.loggers {
+    every band in shipment.profile.bands {
+      every interval in logger.intervals {
+        if aim.seeks(band)
+            and interval.stamps.has(stamps[i])
+            and interval.temperatures.meets(band.range) {
+          temperature = max(interval.temperatures.low, band.range.low)
+          band.range.has(temperature)
+            and fits(shipment, second, Truth { temperature, stamps })
+            and aim.is_met_at(shipment.profile, temperature)
+        }
+      }
+    }
+  }
+}
+
+proof fn harmless_stamps_meet(shipment: Shipment, aim: Aim, second: Int, stamps: [Int]) {
+  require are_in_bounds(shipment, second, stamps), aim.belongs_to(shipment.profile)
+  require every i, logger in shipment.loggers {
+    is_harmless(shipment.profile, aim, logger, stamps[i])
+  }
+
+  claim can_meet(shipment, aim, second, stamps)
+}
+
+proof fn aim_is_met(shipment: Shipment, aim: Aim, second: Int) {
+  require aim.belongs_to(shipment.profile)
+  claim aim.is_met_at(shipment.profile, steered(shipment, aim, second).temperature)
+    == aim.may_be_met(shipment, second)
+
+  spec stamps = steered_stamps(shipment, aim, second)
+  spec truth = steered(shipment, aim, second)
+  steered_fits(shipment, aim, second)
+  truth_is_bounded(shipment, second, truth)
+  if aim.may_be_met(shipment, second) {
+    prove are_in_bounds(shipment, second, stamps)
+    if any i, logger in shipment.loggers { is_best(shipment.profile, aim, logger, stamps[i]) } {
+      one_best_stamp_meets(shipment, aim, second, stamps)
+    } else {
+      harmless_stamps_meet(shipment, aim, second, stamps)
+    }
+
+    prove aim.is_met_at(shipment.profile, truth.temperature)
+  }
+}
+
+proof fn aim_is_met_throughout(shipment: Shipment, aim: Aim) {
+  require aim.belongs_to(shipment.profile)
+  claim every second in shipment.trip.each_second() {
+    aim.is_met_at(shipment.profile, steered(shipment, aim, second).temperature)
+      == aim.may_be_met(shipment, second)
+  } by {
+    aim_is_met(shipment, aim, second)
+  }
+}
+
+proof fn band_is_reached(shipment: Shipment, band: Band) {
+  require shipment.profile.bands.has(band)
+  claim shipment.most_time_in(band)
+    == time_in(band.range, shipment, second => steered(shipment, :into(band), second))
+  claim shipment.least_time_in(band)
+    == time_in(band.range, shipment, second => steered(shipment, :away_from(band), second))
+
+  aim_is_met_throughout(shipment, :into(band))
+  aim_is_met_throughout(shipment, :away_from(band))
 }

@@ -127,10 +127,17 @@ spec fn is_bounded(shipment: Shipment, second: Int, temperature: Celsius) -> Boo
   }
 }
 
+proof fn truth_is_bounded(shipment: Shipment, second: Int, truth: Truth) {
+  require fits(shipment, second, truth)
+  claim is_bounded(shipment, second, truth.temperature)
+}
+
 proof fn trip_is_bounded(shipment: Shipment, history: fn(Int) -> Truth) {
   require is_possible(shipment, history)
   claim every second in shipment.trip.each_second() {
     is_bounded(shipment, second, history(second).temperature)
+  } by {
+    truth_is_bounded(shipment, second, history(second))
   }
 }
 
