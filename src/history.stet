@@ -1,30 +1,94 @@
 // Lists each stretch of the trip that's charged to a budget, with the loggers to look at.
+import ./profile { Band }
 import ./shipment { Shipment }
 import ./spans { Span, TimeSet }
 
-pub data Event { span: Span, description: Text }
+// A gap has no band, since it's charged to all of them.
+pub data Event { span: Span, band: Band?, description: Text }
+
+pub spec fn lists(events: [Event], band: Band?, second: Int) -> Bool {
+  any event in events { event.band == band and event.span.has(second) }
+}
+
+// Each second that may be a gap or an excursion is listed as that, and no other second is.
+pub spec fn is_history_of(listed: [Event], shipment: Shipment) -> Bool {
+  has_the_gaps = every second: Int {
+    lists(listed, none, second) == (shipment.trip.has(second) and shipment.may_be_uncovered(second))
+  }
+
+  has_the_gaps and every band in shipment.profile.bands {
+    every second: Int {
+      lists(listed, band, second)
+        == (shipment.trip.has(second) and shipment.may_show(second, band.range))
+    }
+  }
+}
+
+// A band's excursions and the gaps are all the time that's charged to it.
+pub proof fn history_adds_up_to_the_most(listed: [Event], shipment: Shipment) {
+  require is_history_of(listed, shipment)
+  claim every charge in shipment.assess().charges {
+    charge.spent.most == shipment.trip.each_second()
+      .count(second => lists(listed, charge.band, second) or lists(listed, none, second))
+  }
+
+  prove every band in shipment.profile.bands {
+    shipment.most_time_in(band) == shipment.trip.each_second()
+      .count(second => lists(listed, band, second) or lists(listed, none, second))
+  } by {
+    count_same(
+      shipment.trip.each_second(),
+      second => shipment.may_be_in(second, band),
+      second => lists(listed, band, second) or lists(listed, none, second),
+    )
+  }
+}
 
 // Returns them in the order that they may have started.
 pub fn events(shipment: Shipment) -> List<Event> {
-  (excursions(shipment) + gaps(shipment)).sorted_by(event => event.span.start)
-}
+  claim is_history_of(result, shipment)
 
-fn excursions(shipment: Shipment) -> List<Event> {
-  var found = List<Event>()
-  for band in shipment.profile.bands {
-    sightings = shipment.loggers.map(logger => (logger.name, logger.might_show(band.range)))
-    for whole in shipment.excursions(band.range).spans {
-      span = whole.within(shipment.trip)
-      if span.seconds() == 0 { continue }
-      witnesses = names_during(sightings, span).join(", ")
-      found.push(Event { span, description: "{shipment.profile.name_of(band)}: {witnesses}" })
+  seen = shipment.profile.bands.flat_map(band => excursions(shipment, band))
+  prove every band in shipment.profile.bands {
+    every second: Int {
+      lists(seen, band, second)
+        == (shipment.trip.has(second) and shipment.may_show(second, band.range))
     }
   }
 
-  found
+  in_order(seen, gaps(shipment))
+}
+
+fn in_order(first: [Event], other: [Event]) -> List<Event> {
+  claim every band: Band? {
+    every second: Int {
+      lists(result, band, second) == (lists(first, band, second) or lists(other, band, second))
+    }
+  }
+
+  (first + other).sorted_by(event => event.span.start)
+}
+
+fn excursions(shipment: Shipment, band: Band) -> List<Event> {
+  claim every event in result { event.band == band }
+  claim every second: Int {
+    lists(result, band, second)
+      == (shipment.trip.has(second) and shipment.may_show(second, band.range))
+  }
+
+  sightings = shipment.loggers.map(logger => (logger.name, logger.might_show(band.range)))
+  shipment.excursions(band.range).within(shipment.trip).spans.map(span => {
+    witnesses = names_during(sightings, span).join(", ")
+    Event { span, band, description: "{shipment.profile.name_of(band)}: {witnesses}" }
+  })
 }
 
 fn gaps(shipment: Shipment) -> List<Event> {
+  claim every event in result { event.band is none }
+  claim every second: Int {
+    lists(result, none, second) == (shipment.trip.has(second) and shipment.may_be_uncovered(second))
+  }
+
   coverage = shipment.loggers.map(logger => (logger.name, logger.surely_covers()))
   visible = shipment.with_exact_clocks().gaps()
   shipment.gaps().spans.map(span => {
@@ -38,7 +102,7 @@ fn gaps(shipment: Shipment) -> List<Event> {
     started = names_during(coverage, Span { start: span.end, end: span.end + 1 })
     if not stopped.is_empty() { description += ", after {stopped.join(" and ")}" }
     if not started.is_empty() { description += ", before {started.join(" and ")}" }
-    Event { span, description }
+    Event { span, band: none, description }
   })
 }
 

@@ -80,6 +80,12 @@ pub fn TimeSet.union_of(sets: [TimeSet]) -> TimeSet {
   TimeSet.of(sets.flat_map(set => set.spans))
 }
 
+pub fn TimeSet.within(self, window: Span) -> TimeSet {
+  claim every second: Int { result.has(second) == (window.has(second) and @has(second)) }
+
+  TimeSet.of(@spans.map(span => span.within(window)))
+}
+
 // Returns the seconds of `window` that aren't in this set.
 pub fn TimeSet.complement(self, window: Span) -> TimeSet {
   claim every second: Int {
