@@ -2,13 +2,19 @@
 import printf
 import unicode
 import ./history
+import ./hold { Hold }
 import ./profile { degrees }
 import ./shipment { Assessment, Charge, Shipment }
 import ./times { Instant, length_text }
 
 pub fn write(shipment: Shipment, assessment: Assessment) -> Text {
+  proved require assessment.is_of(shipment)
+
   var sections: List<Text> = [heading(shipment, assessment), budget_table(shipment, assessment)]
-  if not assessment.is_released() { sections.push(reasons_to_hold(shipment, assessment)) }
+  if not assessment.is_released() {
+    sections.push(reasons_to_hold(shipment, hold.explain(shipment, assessment)))
+  }
+
   sections.push(history_table(shipment))
   sections.push(logger_table(shipment))
   sections.join("\n")
@@ -56,29 +62,24 @@ fn standing(charge: Charge) -> Text {
   }
 }
 
-// Splits the most of each band that could be over into three causes, which add up to it.
-fn reasons_to_hold(shipment: Shipment, assessment: Assessment) -> Text {
-  exact = shipment.with_exact_clocks()
-  as_stamped = exact.assess()
+fn reasons_to_hold(shipment: Shipment, held: Hold) -> Text {
   var rows: List<List<Text>> = [
     ["Held for", "Readings", "+ Gaps", "+ Clock error", "= Most", "Budget"],
   ]
-  for i, charge in assessment.charges {
-    if not charge.could_be_over() { continue }
-    from_readings = exact.excursions(charge.band.range).seconds_in(shipment.trip)
-    with_gaps = as_stamped.charges[i].spent.most
+  for reason in held.reasons {
+    charge = reason.charge
     rows.push([
       shipment.profile.name_of(charge.band),
-      length_text(from_readings),
-      length_text(with_gaps - from_readings),
-      length_text(charge.spent.most - with_gaps),
+      length_text(reason.readings),
+      length_text(reason.gaps),
+      length_text(reason.clock_error),
       length_text(charge.spent.most),
       length_text(charge.band.budget),
     ])
   }
 
   var text = unicode.format_table(rows, [:left, :right, :right, :right, :right, :right])
-  if as_stamped.is_released() {
+  if held.is_decided_by_clock_error {
     text += "Clock error decides this: with exact clocks, every budget would be met.\n"
   }
 

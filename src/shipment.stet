@@ -108,13 +108,15 @@ fn Shipment.total(self) -> Spent {
   }
 }
 
-pub fn Shipment.assess(self) -> Assessment {
-  claim result.charges.map(charge => charge.band) == @profile.bands
-  claim every charge in result.charges {
-    charge.spent.least == @least_time_in(charge.band)
-      and charge.spent.most == @most_time_in(charge.band)
+pub spec fn Assessment.is_of(self, shipment: Shipment) -> Bool {
+  @charges.map(charge => charge.band) == shipment.profile.bands and every charge in @charges {
+    charge.spent.least == shipment.least_time_in(charge.band)
+      and charge.spent.most == shipment.most_time_in(charge.band)
   }
+}
 
+pub fn Shipment.assess(self) -> Assessment {
+  claim result.is_of(self)
   claim result.is_released() == every band in @profile.bands { @most_time_in(band) <= band.budget }
 
   Assessment { charges: @profile.bands.map(band => @charge(band)), total: @total() }
