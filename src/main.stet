@@ -31,6 +31,8 @@ fn read_log(file: cli.File) -> Log {
 }
 
 fn read_shipment(options: Options) -> Shipment {
+  claim if succeeds { shipment_file.parse returned result }
+
   text = read_text(options.shipment)
   logs = options.logs.map(file => read_log(file))
   shipment_file.parse(text, logs) catch e {
@@ -40,6 +42,11 @@ fn read_shipment(options: Options) -> Shipment {
 
 fn review(shipment: Shipment) -> u8 {
   claim if succeeds { (result == 0) == shipment.assess().is_released() }
+  claim if succeeds {
+    result <= 1
+      and io.printed() is some(printed)
+      and report.opens_with_verdict(printed, result == 0)
+  }
 
   assessment = shipment.assess()
   io.write_stdout(report.write(shipment, assessment)) catch e {
@@ -50,6 +57,13 @@ fn review(shipment: Shipment) -> u8 {
 }
 
 fn main() -> u8 {
+  // Once the command line is read, the exit code is the verdict's, or 2 if there was none.
+  claim cli.read<Options> failed _ or result == 2 or review returned result
+  claim before review(reviewed) { read_shipment returned reviewed }
+
+  // A file that can't be read or is refused is never passed over.
+  claim before review(_) { not io.read_text failed and not log_file.parse failed }
+
   options = cli.read<Options>("excursions") catch e { return cli.report(e) }
   review(read_shipment(options)) catch e {
     io.report(2, "excursions: {system.unquoted_line(e.reason)}")

@@ -7,8 +7,13 @@ import ./profile { degrees }
 import ./shipment { Assessment, Charge, Shipment }
 import ./times { Instant, length_text }
 
+pub spec fn opens_with_verdict(report: [u8], is_released: Bool) -> Bool {
+  appears_at(report, if is_released { "RELEASE: " } else { "HOLD: " }, 0)
+}
+
 pub fn write(shipment: Shipment, assessment: Assessment) -> Text {
   proved require assessment.is_of(shipment)
+  claim opens_with_verdict(result.bytes, assessment.is_released())
 
   var sections: List<Text> = [heading(shipment, assessment), budget_table(shipment, assessment)]
   if not assessment.is_released() {
@@ -21,6 +26,8 @@ pub fn write(shipment: Shipment, assessment: Assessment) -> Text {
 }
 
 fn heading(shipment: Shipment, assessment: Assessment) -> Text {
+  claim opens_with_verdict(result.bytes, assessment.is_released())
+
   verdict = if assessment.is_released() { "RELEASE" } else { "HOLD" }
   trip = shipment.trip
   allowed = shipment.profile.allowed
