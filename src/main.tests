@@ -1,5 +1,7 @@
 // These tests run the real main on a simulated machine.
+import random
 import server/scenarios { CommandResult, run_command, start_command, write_file }
+import ./model
 
 // Each reading is a time of day and a temperature, as in "08:00 5".
 fn log(readings: [Str]) -> Text {
@@ -108,5 +110,28 @@ test "a release whose report was lost is no verdict" with scenarios {
     process = start_command(command)
     process.close_output()
     expect process.wait_for_exit(1m) == 2
+  })
+}
+
+test "from the text of drawn files to the report, the command agrees with the model" (seed: u64)
+    with scenarios {
+  var rng = random.new(seed)
+  shipment = model.draw_with_budgets(edit rng)
+  expected = model.outcome(shipment)
+  scenarios.run(main, autostart: false, () => {
+    write_file("s.json", shipment.shipment_text(edit rng))
+    for each_log in shipment.logs {
+      write_file("logs/{each_log.name}", shipment.log_text(each_log, edit rng))
+    }
+
+    var paths = shipment.logs.map(each_log => "logs/{each_log.name}")
+    rng.shuffle(edit paths)
+    outcome = run_command("s.json {paths.join(" ")}")
+    lines = outcome.stdout.lines()
+      .filter(line => not line.is_empty())
+      .map(line => line.words().list().join(" "))
+    expect outcome.stderr == ""
+    expect lines.first_items(expected.lines.size) == expected.lines
+    expect outcome.exit_code == expected.exit_code
   })
 }

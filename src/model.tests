@@ -1,0 +1,138 @@
+// A slow, plain model of the command, from README.md. For each tick of the trip, it tries all that
+// the clocks could show together. It uses none of the program's code, and has to stay that way.
+import random
+import ./drawn { Drawn, Log, Side, degrees }
+
+fn Drawn.zone_of(self, temperature: Int) -> Int {
+  @warmer.edges.count(edge => temperature > edge) - @colder.edges.count(edge => temperature < edge)
+}
+
+fn Drawn.zones(self) -> List<Int> {
+  List.filled_by(@colder.edges.size + 1 + @warmer.edges.size, i => i - @colder.edges.size)
+}
+
+fn Drawn.bands(self) -> List<Int> { @zones().filter(zone => zone != 0) }
+
+fn Drawn.budget(self, zone: Int) -> Int {
+  budgets = if zone > 0 { @warmer.budgets } else { @colder.budgets }
+  budgets.get(zone.abs() - 1) else 0
+}
+
+fn Drawn.band_name(self, zone: Int) -> Text {
+  (edges, side, way) = if zone > 0 {
+    (@warmer.edges, "above", "up")
+  } else {
+    (@colder.edges, "below", "down")
+  }
+
+  far = if edges.get(zone.abs()) is some(edge) { " {way} to {degrees(edge)}" } else { "" }
+  "{side} {degrees(edges[zone.abs() - 1])}{far} °C"
+}
+
+// What a log says at one stamp. Outside the log, there are no zones.
+data View { is_covered: Bool = false, low: Int = 1, high: Int = 0 }
+
+fn View.has(self, zone: Int) -> Bool { @low <= zone <= @high }
+
+fn Drawn.view(self, log: Log, stamp: Int) -> View {
+  at = log.points.find_where(point => point.stamp > stamp) else return View {}
+  before = log.points.get(at - 1) else return View {}
+  after = log.points[at]
+  (a, b) = (@zone_of(before.temperature), @zone_of(after.temperature))
+  View {
+    is_covered: after.stamp - before.stamp <= log.max_interval,
+    low: min(a, b),
+    high: max(a, b),
+  }
+}
+
+fn Drawn.views(self, log: Log, time: Int) -> List<View> {
+  var views = List<View>()
+  for stamp in time - log.clock_error..=time + log.clock_error {
+    _ = views.push_unique(@view(log, stamp))
+  }
+
+  views
+}
+
+fn allows(views: [View], zone: Int) -> Bool {
+  if not views.any(view => view.is_covered) { return true }
+  is_seen_out = views.any(view => view.is_covered and not view.has(0))
+  views.any(view => view.has(zone)) and not (is_seen_out and zone == 0)
+}
+
+// Returns the zones that the shipment may be in, for each tick of the trip.
+fn Drawn.possible(self) -> List<List<Int>> {
+  List.filled_by(@arrival, time => {
+    var together: List<List<View>> = [[]]
+    for log in @logs {
+      views = @views(log, time)
+      together = together.flat_map(others => views.map(view => others + [view]))
+    }
+
+    @zones().filter(zone => together.any(views => allows(views, zone)))
+  })
+}
+
+fn most(possible: [List<Int>], zone: Int) -> Int { possible.count(zones => zones.has(zone)) }
+
+// Draws a shipment whose budgets are just met, have room to spare, or are just or far too small.
+pub fn draw_with_budgets(edit rng: random.Rng) -> Drawn {
+  var shipment = drawn.draw(edit rng)
+  possible = shipment.possible()
+  shipment.colder.budgets = draw_budgets(edit rng, shipment.colder, -1, possible)
+  shipment.warmer.budgets = draw_budgets(edit rng, shipment.warmer, 1, possible)
+  shipment
+}
+
+fn draw_budgets(
+  edit rng: random.Rng,
+  side: Side,
+  direction: Int,
+  possible: [List<Int>],
+) -> List<Int> {
+  List.filled_by(side.edges.size - Int(rng.below(4) == 0), i => {
+    spent = most(possible, direction * (i + 1))
+    match rng.below(10) {
+      0 => max(spent - 1, 0)
+      1 => rng.below(spent / 4 + 1)
+      2..=6 => spent
+      else => spent + rng.below(9)
+    }
+  })
+}
+
+fn Drawn.standing(self, zone: Int, least: Int, spent: Int) -> Text {
+  budget = @budget(zone)
+  if least > budget { return "OVER by at least {@length(least - budget)}" }
+  if spent > budget { return "MAY BE OVER by {@length(spent - budget)}" }
+  if spent > 0 { "at least {@length(budget - spent)} left" } else { "nothing spent" }
+}
+
+fn Drawn.budget_lines(self, possible: [List<Int>]) -> List<Text> {
+  var lines: List<Text> = ["Band Budget Least Most Standing"]
+  for zone in @bands() {
+    (least, spent) = (possible.count(zones => zones == [zone]), most(possible, zone))
+    figures = [@budget(zone), least, spent].map(ticks => @length(ticks)).join(" ")
+    lines.push("{@band_name(zone)} {figures} {@standing(zone, least, spent)}")
+  }
+
+  surely_out = possible.count(zones => not zones.has(0))
+  maybe_out = possible.count(zones => zones != [0])
+  lines + ["Total out of range {@length(surely_out)} {@length(maybe_out)}"]
+}
+
+// The lines of the report have single spaces between their columns.
+pub data Outcome { exit_code: Int, lines: List<Text> }
+
+pub fn outcome(shipment: Drawn) -> Outcome {
+  possible = shipment.possible()
+  is_held = shipment.bands().any(zone => most(possible, zone) > shipment.budget(zone))
+  var lines: List<Text> = [
+    if is_held { "HOLD: drawn" } else { "RELEASE: drawn" },
+    "Trip: {shipment.time(0)} to {shipment.time(shipment.arrival)} ({shipment.length(shipment.arrival)})",
+    "Allowed: {degrees(shipment.colder.edges[0])} to {degrees(shipment.warmer.edges[0])} °C",
+  ]
+  lines.append(shipment.budget_lines(possible))
+  Outcome { exit_code: Int(is_held), lines }
+}
