@@ -113,25 +113,50 @@ test "a release whose report was lost is no verdict" with scenarios {
   })
 }
 
-test "from the text of drawn files to the report, the command agrees with the model" (seed: u64)
-    with scenarios {
+// Writes the files that this seed draws, and runs the command on them.
+fn checked_against_the_model(seed: u64) -> Text {
   var rng = random.new(seed)
   shipment = model.draw_with_budgets(edit rng)
+  write_file("s.json", shipment.shipment_text(edit rng))
+  for drawn in shipment.logs {
+    write_file("logs/{drawn.name}", shipment.log_text(drawn, edit rng))
+  }
+
+  var paths = shipment.logs.map(drawn => "logs/{drawn.name}")
+  rng.shuffle(edit paths)
+  outcome = run_command("s.json {paths.join(" ")}")
+  lines = outcome.stdout.lines().filter(line => not line.is_empty())
   expected = model.outcome(shipment)
+  expect outcome.stderr == ""
+  expect lines.map(line => line.words().list().join(" ")) == expected.lines
+  expect outcome.exit_code == expected.exit_code
+  outcome.stdout
+}
+
+test "from the text of drawn files to the report, the command agrees with the model" (seed: u64)
+    with scenarios {
+  scenarios.run(main, autostart: false, () => { _ = checked_against_the_model(seed) })
+}
+
+test "the drawn shipments reach every kind of verdict, standing and event" with scenarios {
   scenarios.run(main, autostart: false, () => {
-    write_file("s.json", shipment.shipment_text(edit rng))
-    for each_log in shipment.logs {
-      write_file("logs/{each_log.name}", shipment.log_text(each_log, edit rng))
+    reports = List.filled_by(200, seed => checked_against_the_model(u64(seed)))
+    for words in [
+      "HOLD: ",
+      "MAY BE OVER by 1s",
+      "OVER by at least",
+      "nothing spent",
+      "Clock error decides",
+      "gap in the logs",
+      "gap hidden by clock error",
+      ".csv, ",
+      ".csv and ",
+      "The whole trip",
+    ] {
+      expect (words, reports.any(report => report.contains(words))) == (words, true)
     }
 
-    var paths = shipment.logs.map(each_log => "logs/{each_log.name}")
-    rng.shuffle(edit paths)
-    outcome = run_command("s.json {paths.join(" ")}")
-    lines = outcome.stdout.lines()
-      .filter(line => not line.is_empty())
-      .map(line => line.words().list().join(" "))
-    expect outcome.stderr == ""
-    expect lines.first_items(expected.lines.size) == expected.lines
-    expect outcome.exit_code == expected.exit_code
+    released = reports.filter(report => report.starts_with("RELEASE: "))
+    expect released.count(report => report.contains("at least 0s left")) >= 20
   })
 }

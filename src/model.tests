@@ -122,6 +122,117 @@ fn Drawn.budget_lines(self, possible: [List<Int>]) -> List<Text> {
   lines + ["Total out of range {@length(surely_out)} {@length(maybe_out)}"]
 }
 
+fn Drawn.with_exact_clocks(self) -> Drawn {
+  Drawn { ..self, logs: @logs.map(log => Log { ..log, clock_error: 0 }) }
+}
+
+fn Drawn.may_see(self, log: Log, time: Int, zone: Int) -> Bool {
+  @views(log, time).any(view => view.has(zone))
+}
+
+fn Drawn.is_sure_to_cover(self, log: Log, time: Int) -> Bool {
+  @views(log, time).all(view => view.is_covered)
+}
+
+// These two have an item for each tick of the trip.
+fn Drawn.seen(self, zone: Int) -> List<Bool> {
+  List.filled_by(@arrival, time => @logs.any(log => @may_see(log, time, zone)))
+}
+
+fn Drawn.uncovered(self) -> List<Bool> {
+  List.filled_by(@arrival, time => not @logs.any(log => @is_sure_to_cover(log, time)))
+}
+
+fn Drawn.hold_lines(self, possible: [List<Int>]) -> List<Text> {
+  exact = @with_exact_clocks()
+  as_stamped = exact.possible()
+  var lines: List<Text> = ["Held for Readings + Gaps + Clock error = Most Budget"]
+  for zone in @bands() {
+    (spent, with_gaps) = (most(possible, zone), most(as_stamped, zone))
+    if spent <= @budget(zone) { continue }
+    readings = exact.seen(zone).count(is_seen => is_seen)
+    figures = [readings, with_gaps - readings, spent - with_gaps, spent, @budget(zone)]
+    lines.push("{@band_name(zone)} {figures.map(ticks => @length(ticks)).join(" ")}")
+  }
+
+  if @bands().all(zone => most(as_stamped, zone) <= @budget(zone)) {
+    lines.push("Clock error decides this: with exact clocks, every budget would be met.")
+  }
+
+  if @uncovered().has(true) {
+    lines.push("In a gap the temperature could be anything, so every band is charged for it.")
+  }
+
+  lines
+}
+
+// Returns where the run of trues that starts at this tick ends, if one does start there.
+fn run_from(flags: [Bool], start: Int) -> Int? {
+  if not flags[start] or flags.get(start - 1) == true { return none }
+  start + (flags[start..].find(false) else flags.size - start)
+}
+
+fn Drawn.listed_logs(self) -> List<Log> {
+  @logs.sorted_by(log => (log.points[0].stamp, log.name[..]))
+}
+
+fn Drawn.names_where(self, is_named: fn(Log) -> Bool) -> List<Text> {
+  @listed_logs().filter(is_named).map(log => log.name)
+}
+
+fn Drawn.gap_text(self, start: Int, end: Int) -> Text {
+  is_visible = @with_exact_clocks().uncovered()[start..end].has(true)
+  var text: Text = if is_visible { "gap in the logs" } else { "gap hidden by clock error" }
+  for (word, time) in [("after", start - 1), ("before", end)] {
+    names = @names_where(log => @is_sure_to_cover(log, time))
+    if not names.is_empty() { text += ", {word} {names.join(" and ")}" }
+  }
+
+  text
+}
+
+fn Drawn.excursion_text(self, zone: Int, start: Int, end: Int) -> Text {
+  times = List.filled_by(end - start, i => start + i)
+  names = @names_where(log => times.any(time => @may_see(log, time, zone)))
+  "{@band_name(zone)}: {names.join(", ")}"
+}
+
+fn Drawn.stretch(self, start: Int, end: Int) -> Text {
+  "{@time(start)} {@time(end)} {@length(end - start)}"
+}
+
+fn Drawn.history_lines(self) -> List<Text> {
+  sightings = @bands().map(zone => (zone, @seen(zone)))
+  uncovered = @uncovered()
+  var lines = List<Text>()
+  for start in 0..@arrival {
+    for (zone, seen) in sightings {
+      end = run_from(seen, start) else continue
+      lines.push("{@stretch(start, end)} {@excursion_text(zone, start, end)}")
+    }
+
+    end = run_from(uncovered, start) else continue
+    lines.push("{@stretch(start, end)} {@gap_text(start, end)}")
+  }
+
+  if lines.is_empty() {
+    return ["The whole trip was covered and in range, whatever the clocks."]
+  }
+
+  lines.insert(0, "Earliest start Latest end Up to What may have happened")
+  lines
+}
+
+fn Drawn.logger_lines(self) -> List<Text> {
+  var lines: List<Text> = ["Logger First reading Last reading Clock error Max interval"]
+  for log in @listed_logs() {
+    ends = "{@time(log.points[0].stamp)} {@time(log.points[log.points.size - 1].stamp)}"
+    lines.push("{log.name} {ends} {@length(log.clock_error)} {@length(log.max_interval)}")
+  }
+
+  lines
+}
+
 // The lines of the report have single spaces between their columns.
 pub data Outcome { exit_code: Int, lines: List<Text> }
 
@@ -134,5 +245,8 @@ pub fn outcome(shipment: Drawn) -> Outcome {
     "Allowed: {degrees(shipment.colder.edges[0])} to {degrees(shipment.warmer.edges[0])} °C",
   ]
   lines.append(shipment.budget_lines(possible))
+  if is_held { lines.append(shipment.hold_lines(possible)) }
+  lines.append(shipment.history_lines())
+  lines.append(shipment.logger_lines())
   Outcome { exit_code: Int(is_held), lines }
 }
