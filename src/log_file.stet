@@ -9,12 +9,18 @@ data Row { time: Instant, celsius: Celsius }
 
 Row is csv.Csv
 
-pub type LogError = out_of_order(line: Int) | too_few_readings | cut_short
+pub type LogError =
+  | out_of_order(line: Int)
+  | reading_in_quotes(line: Int)
+  | too_few_readings
+  | cut_short
 
 pub LogError is Shown {
   fn text(self) -> Text {
     match self {
       :out_of_order(line) => "line {line}: the time isn't later than the one before it"
+      :reading_in_quotes(line) =>
+        "line {line}: a quote runs over a line break and may hide a reading"
       :too_few_readings => "a log needs at least two readings"
       :cut_short => "the last line has no line break, so the file may have been cut short"
     }
@@ -25,7 +31,15 @@ pub fn parse(text: Str) -> List<Reading> {
   claim if succeeds { is_log(result) and text.ends_with("\n") }
 
   var readings = List<Reading>(), reader = csv.named_reader(text, ',')
+  if reader.names.any(name => may_hide_a_reading(name)) {
+    fail LogError.reading_in_quotes(reader.line)
+  }
+
   while reader.next() {
+    if reader.row.any(cell => may_hide_a_reading(cell)) {
+      fail LogError.reading_in_quotes(reader.line)
+    }
+
     row = reader.decode<Row>(csv.RecordOptions { trim_cells: true })
     if readings.last() is some(previous) and row.time.second <= previous.stamp {
       fail LogError.out_of_order(reader.line)
@@ -39,4 +53,11 @@ pub fn parse(text: Str) -> List<Reading> {
   // A last reading of 35.0 that's cut to 3 would look safe.
   if not text.ends_with("\n") { fail LogError.cut_short }
   readings
+}
+
+// Two stray quotes, such as ditto marks in a column of notes, turn the rows between them into one
+// cell. That's valid CSV, but the cell then has a line break and the time of a lost reading.
+fn may_hide_a_reading(cell: Str) -> Bool {
+  cell.has('\n')
+    and cell.lines().any(line => line.split(',').any(part => Instant.read(part.trim()) is not none))
 }

@@ -41,3 +41,29 @@ test "a decimal comma isn't read as a smaller number" {
     ..,
   }
 }
+
+test "ditto marks can't hide the readings between them" {
+  columns =
+    each(["time", "celsius", "note"], ["time", "note", "celsius"], ["note", "time", "celsius"])
+  first_mark = each(0, 1, 2)
+  rows = [("time", "celsius"), ("00", "5"), ("01", "5"), ("02", "50"), ("03", "5"), ("04", "5")]
+  var text = ""
+  for i, (minute, celsius) in rows {
+    cells = columns.map(column => match column {
+      "time" => if i == 0 { "time" } else { "1970-01-01T00:{minute}:00Z" }
+      "celsius" => "{celsius}"
+      else => if i == first_mark or i == 3 { "\"" } else { "note" }
+    })
+
+    text += "{cells.join(",")}\n"
+  }
+
+  expect complaint(text)
+    == "line {first_mark + 1}: a quote runs over a line break and may hide a reading"
+}
+
+test "a note may take several lines, or hold a time" {
+  note = each("\"door open,\n5 minutes\"", "1970-01-01T00:00:30Z")
+  expect parse("time,celsius,note\n1970-01-01T00:01:00Z,5,{note}\n1970-01-01T00:02:00Z,9,\n")
+    == [Reading { stamp: 60, temperature: 5 }, Reading { stamp: 120, temperature: 9 }]
+}
