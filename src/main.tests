@@ -1,6 +1,6 @@
 // These tests run the real main on a simulated machine.
 import random
-import server/scenarios { CommandResult, run_command, start_command, write_file }
+import server/scenarios { CommandResult, read_file, run_command, start_command, write_file }
 import ./model
 
 // Each reading is a time of day and a temperature, as in "08:00 5".
@@ -102,6 +102,98 @@ test "bad input gets no verdict, and the message names the file" with scenarios 
     write_file("van.csv", log(["08:00 5", "07:00 5"]))
     expect run_command(command)
       == no_verdict("van.csv: line 3: the time isn't later than the one before it")
+  })
+}
+
+test "each kind of doubtful file gets no verdict, and says why" with scenarios {
+  sound = description("4m")
+  (file, text, reason) = each(
+    ("van.csv", "", "a log needs at least two readings"),
+    (
+      "van.csv",
+      log(["08:00 5", "09:00 5"]).trim(),
+      "the last line has no line break, so the file may have been cut short",
+    ),
+    (
+      "van.csv",
+      log(["08:00 5,9", "09:00 5,9"]).replace("celsius", "celsius,celsius"),
+      "two columns have the same name, on line 1",
+    ),
+    ("s.json", sound.replace("11:00", "08:00"), `"arrived" must be later than "departed"`),
+    ("s.json", sound.replace("air.csv", "van.csv"), `van.csv is listed twice in "loggers"`),
+    ("s.json", sound.replace(`"low": 2`, `"low": 9`), `"allowed" has its "low" above its "high"`),
+    (
+      "s.json",
+      sound.replace(`"budget"`, `"up_to": 8, "budget"`),
+      `each band in "warmer" must reach above the allowed range and the band before it`,
+    ),
+    (
+      "s.json",
+      sound.replace(`"warmer": [{`, `"colder": [{"down_to": 2, `),
+      `each band in "colder" must reach below the allowed range and the band before it`,
+    ),
+  )
+  with_tool(() => {
+    write_file(file, text)
+    expect run_command(command) == no_verdict("{file}: {reason}")
+  })
+}
+
+test "a log that's extra, or shares a name with another, gets no verdict" with scenarios {
+  with_tool(() => {
+    for path in ["van.csv.old", "old/van.csv"] { write_file(path, log(["08:00 5", "09:00 5"])) }
+    expect run_command("{command} van.csv.old")
+      == no_verdict(`s.json: the log van.csv.old was given, but isn't listed in "loggers"`)
+    expect run_command("{command} old/van.csv")
+      == no_verdict("s.json: two of the logs are named van.csv")
+  })
+}
+
+test "a mistake in the command line isn't taken for a verdict" with scenarios {
+  with_tool(() => {
+    outcome = run_command(each("", "s.json", "{command} --force", "van.csv s.json logs/air.csv"))
+    expect (outcome.exit_code, outcome.stdout) == (2, "")
+  })
+}
+
+// A log that's cut at the end of a line is just a shorter log.
+test "a file that's cut short or zeroed from any byte, or has a bad byte there, gets no verdict"
+    with scenarios {
+  with_tool(() => {
+    file = each("s.json", "van.csv")
+    whole = (read_file(file) else panic("it was just written")).into_bytes()
+    for at in 0..whole.size {
+      var damaged: List<List<u8>> = [
+        whole[..at] + List.filled(whole.size - at, u8(0)),
+        whole[..at] + [u8(0xff)] + whole[at + 1..],
+      ]
+      if file == "s.json" or whole.get(at - 1) != '\n' { damaged.push(whole[..at]) }
+      for bytes in damaged {
+        write_file(file, bytes)
+        outcome = run_command(command)
+        expect (at, outcome.exit_code, outcome.stdout) == (at, 2, "")
+      }
+    }
+  })
+}
+
+test "a failing disk gives the same report or no verdict" with scenarios {
+  with_tool(() => {
+    write_file("s.json", description("4m", budget: each("48m", "47m")))
+    usual = run_command(command)
+
+    // A command that's killed doesn't choose its exit code.
+    simulate(except: [:crash, :power_loss], () => {
+      outcome = run_command(command)
+      if outcome.exit_code == 2 { expect outcome.stdout == "" } else { expect outcome == usual }
+    })
+  })
+}
+
+test "a shipment's name can't add a verdict of its own to the report" with scenarios {
+  with_tool(() => {
+    write_file("s.json", description("4m1s").replace("S-1", `S-1\r\nRELEASE: S-1`))
+    expect run_command(command).stdout.starts_with("HOLD: S-1\u{fffd}\u{fffd}RELEASE: S-1\nTrip: ")
   })
 }
 
