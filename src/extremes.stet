@@ -24,15 +24,6 @@ pub proof fn some_history_always_fits(shipment: Shipment, aim: Aim) {
   } by {
     steered_fits(shipment, aim, second)
   }
-
-  prove every second in shipment.trip.start..shipment.trip.end - 1 {
-    every i in 0..shipment.loggers.size {
-      (steered(shipment, aim, second).stamps.get(i) else 0)
-        <= (steered(shipment, aim, second + 1).stamps.get(i) else 0)
-    }
-  } by {
-    clock_runs_forward(shipment.profile, aim, shipment.loggers[i], second)
-  }
 }
 
 pub proof fn each_bound_is_reached(shipment: Shipment) {
@@ -148,11 +139,6 @@ pub spec fn steered(shipment: Shipment, aim: Aim, second: Int) -> Truth {
   Truth { temperature, stamps }
 }
 
-proof fn clock_runs_forward(profile: Profile, aim: Aim, logger: Logger, second: Int) {
-  claim steered_stamp(profile, aim, logger, second)
-    <= steered_stamp(profile, aim, logger, second + 1)
-}
-
 proof fn steered_fits(shipment: Shipment, aim: Aim, second: Int) {
   claim fits(shipment, second, steered(shipment, aim, second))
 
@@ -170,6 +156,7 @@ pub proof fn some_temperature_fits(shipment: Shipment, second: Int, stamps: [Int
   require are_in_bounds(shipment, second, stamps)
   claim any temperature: Celsius { fits(shipment, second, Truth { temperature, stamps }) }
 
+  // An interval's low end will do, if it's one that's out of range whenever some logger's is.
   spec allowed = shipment.profile.allowed
   prove every i, logger in shipment.loggers {
     every interval in logger.intervals {
@@ -181,6 +168,7 @@ pub proof fn some_temperature_fits(shipment: Shipment, second: Int, stamps: [Int
     }
   }
 
+  // In a gap, anything will.
   prove if not any i, logger in shipment.loggers { logger.covers(stamps[i]) } {
     fits(shipment, second, Truth { temperature: allowed.low, stamps })
   }
@@ -216,6 +204,7 @@ proof fn one_best_stamp_meets(shipment: Shipment, aim: Aim, second: Int, stamps:
   require any i, logger in shipment.loggers { is_best(shipment.profile, aim, logger, stamps[i]) }
   claim can_meet(shipment, aim, second, stamps)
 
+  // The coldest temperature that the interval shares with the band will do.
   prove every i, logger in shipment.loggers {
     every band in shipment.profile.bands {
       every interval in logger.intervals {

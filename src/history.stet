@@ -35,12 +35,6 @@ pub proof fn history_adds_up_to_the_most(listed: [Event], shipment: Shipment) {
   prove every band in shipment.profile.bands {
     shipment.most_time_in(band) == shipment.trip.each_second()
       .count(second => lists(listed, band, second) or lists(listed, none, second))
-  } by {
-    count_same(
-      shipment.trip.each_second(),
-      second => shipment.may_be_in(second, band),
-      second => lists(listed, band, second) or lists(listed, none, second),
-    )
   }
 }
 

@@ -54,17 +54,11 @@ pub fn explain(shipment: Shipment, assessment: Assessment) -> Hold {
 
   var reasons = List<Reason>()
   for i, charge in assessment.charges {
-    invariant reasons.map(reason => reason.charge)
-      == assessment.charges[..i].filter(each => each.could_be_over())
-    invariant every reason in reasons { reason.is_true_of(shipment) }
-
     if not charge.could_be_over() { continue }
     readings = exact.excursions(charge.band.range).seconds_in(shipment.trip)
     with_gaps = as_stamped.charges[i].spent.most
     proof exact_clocks_charge_as_stamped(shipment, exact, charge.band)
     proof causes_only_add(shipment, charge.band)
-    prove readings == time_logged_in(shipment, charge.band)
-    prove charge.band == shipment.profile.bands[i] and as_stamped.charges[i].band == charge.band
     reasons.push(Reason {
       charge,
       readings,
@@ -100,8 +94,4 @@ proof fn causes_only_add(shipment: Shipment, band: Band) {
     <= time_logged_in(shipment, band)
     <= most_as_stamped(shipment, band)
     <= shipment.most_time_in(band)
-
-  prove every second: Int {
-    if is_charged_as_stamped(shipment, second, band) { shipment.may_be_in(second, band) }
-  }
 }

@@ -158,7 +158,6 @@ fn bands_below(low: Celsius, steps: [Step]) -> List<Band> {
   var bands = List<Band>(), reached = low
   for at, step in steps {
     invariant reached == reach(low, steps, at, absolute_zero)
-    invariant every band in bands { is_given_below(band, low, steps) }
 
     edge: Celsius = step.edge else absolute_zero
     if edge >= reached { fail ProfileError.colder_out_of_order }
@@ -187,7 +186,6 @@ fn bands_above(high: Celsius, steps: [Step]) -> List<Band> {
   var bands = List<Band>(), reached = high
   for at, step in steps {
     invariant reached == reach(high, steps, at, hottest)
-    invariant every band in bands { is_given_above(band, high, steps) }
 
     edge: Celsius = step.edge else hottest
     if edge <= reached { fail ProfileError.warmer_out_of_order }
