@@ -5,7 +5,7 @@
     stet build
     tmp/main example/shipment.json example/*.csv
 
-The exit code is 0 to release, 1 to hold, and 2 if there's no verdict, because an input was refused or the report couldn't be written.
+The exit code is 0 to release, 1 to hold, and 2 if there's no verdict, because an input was refused or the report couldn't be written. `--help` also exits with 0, and reviews nothing.
 
 In the example, the two logs overlap by five minutes, but their clocks could be seven minutes apart:
 
@@ -61,18 +61,45 @@ Times have a zone, as in `2027-01-04T08:00:00Z` or `2027-01-04 09:00:00+01:00`. 
 
 ## What's proved, and what's tested
 
-These are proved for every shipment, once its files have been read. They assume that the real history fits the logs in the way described above, which `fits` in [src/guarantees.stet](src/guarantees.stet) states exactly.
+### Proved
 
-- A released shipment is within every budget, whatever the clocks did within their bounds, and whatever the temperature was while no logger covered it.
-- The real time in each band, and the real total out of range, are between the least and the most.
-- A band's most is exactly the number of seconds of the trip at which some clock error leaves a gap or has a log show that band. So no second is charged to it twice, and no logger excuses another. A shipment is held only if that number is over a budget.
-- Every temperature is either allowed or in exactly one band.
+The proofs are about runs that finish, and count time in whole seconds. A history *fits* the logs if it keeps to the rules above, which `fits` in [src/guarantees.stet](src/guarantees.stet) states exactly. Nothing can prove that the real history does: a clock may be worse than stated, or a spike may fall between two readings.
 
-These are only tested:
+**No release is unsafe** ([src/guarantees.stet](src/guarantees.stet), [src/shipment.stet](src/shipment.stet)).
 
-- That clocks which never run backward can really reach each least and most, so that no hold is needless. A test tries every such pair of clocks on small generated shipments.
-- Reading the files and refusing bad ones, and giving each budget to its band and each clock error to its logger.
-- The report's words and figures, including the reasons for a hold and the history, and the command's exit codes.
-- The built program, on a million readings (test/run.sh).
+- In every history that fits, a released shipment is within every budget, whatever the clocks did within their bounds, and whatever the temperature was while no logger covered it.
+- In every history that fits, the time in each band and the total out of range are between the least and the most.
+- A band's most is exactly the number of seconds of the trip at which some clock error leaves a gap or has a log show that band. So no second is charged to it twice, and no logger excuses another.
+- If a reading in a band is stamped after departure and before arrival, that band's most is above zero.
 
-Arithmetic and indexes that aren't proved safe are checked at run time.
+**No hold is needless** ([src/extremes.stet](src/extremes.stet)).
+
+- Some history always fits, so the promises above are never empty.
+- A shipment is held only if some history that fits is over a budget, with clocks that never run backward. Those clocks may stand still or jump ahead within their bounds, and the temperature may jump too.
+- Such a history reaches each least and each most. The one exception is the total's most under a profile that allows every temperature, where gaps are still counted.
+- A log whose readings are all allowed shows no band.
+
+**The shipment is the one in the files,** starting from their decoded fields and rows ([src/shipment_file.stet](src/shipment_file.stet), [src/profile.stet](src/profile.stet), [src/logger.stet](src/logger.stet)).
+
+- The trip and the allowed range are as given. Each band has the edges and the budget that were given for it, and what lies beyond has a budget of zero. Every temperature is either allowed or in exactly one band.
+- The logs are exactly those that are listed, and each has the clock error and the longest interval that are listed under its name.
+- A log that's accepted has at least two readings, in rising order, and ends with a line break. Its intervals run from each reading to the next, and hold just the temperatures between the two.
+
+**The report agrees with the verdict** ([src/main.stet](src/main.stet), [src/hold.stet](src/hold.stet), [src/history.stet](src/history.stet)).
+
+- Once the command line is accepted, the exit code is 0 only if the shipment is released and a report that opens with `RELEASE` was written, and 1 only if it's held and one that opens with `HOLD` was. Otherwise it's 2. There's no verdict after a file couldn't be read or was refused.
+- A hold has a reason for just the bands that could be over. Its readings, gaps and clock error are each right, are never negative, and add up to the most. Clock error is found to decide just when exact clocks would meet every budget.
+- The history has every second that's charged to a band, as that band's excursion or as a gap, and no other second.
+
+The last two stop at the figures. Putting those into the report's tables is only tested.
+
+### Only tested
+
+- **From the text of the files to the whole report.** Drawn shipments, with up to four loggers and six bands, are run through the command and compared with a model that shares no code with it ([src/model.tests](src/model.tests)). This is what checks decoding JSON, CSV, times and temperatures, that no row is lost, that a log gets its own file's name, and that sound files are accepted. It also checks the report's words and figures, the history's order, the loggers that it names, and whether a gap is called hidden.
+- **That `fits` says what this page says.** That model checks it, and so does a test that tries every pair of clocks on tiny shipments.
+- **Which files are refused,** beyond the rules above. Samples are cut or damaged at every byte, and read from a failing disk. Damage that leaves a sound file can't be seen, such as a changed digit, or a log that's cut at the end of a line.
+- **The built program,** on a million readings (test/run.sh).
+
+### Checked at run time
+
+Arithmetic, indexes and ranges that aren't proved safe are checked as the program runs. If such a check fails, it exits with 101 and gives no verdict.
