@@ -156,6 +156,15 @@ test "a mistake in the command line isn't taken for a verdict" with scenarios {
   })
 }
 
+test "asking for help isn't taken for a release" with scenarios {
+  with_tool(() => {
+    write_file("s.json", description("4m", budget: "0s"))
+    outcome = run_command(each("{command} -h", "--help"))
+    expect outcome.stdout.starts_with("usage: excursions SHIPMENT [LOG...]\n")
+    expect outcome.exit_code == 2
+  })
+}
+
 // A log that's cut at the end of a line is just a shorter log.
 test "a file that's cut short or zeroed from any byte, or has a bad byte there, gets no verdict"
     with scenarios {
