@@ -2,6 +2,7 @@
 import cli
 import io
 import system
+import tasks
 import ./log_file
 import ./report
 import ./shipment { Shipment }
@@ -57,8 +58,9 @@ fn review(shipment: Shipment) -> u8 {
 }
 
 fn main() -> u8 {
-  // Once the command line is read, the exit code is the verdict's, or 2 if there was none.
-  claim cli.read<Options> failed _ or result == 2 or review returned result
+  // The exit code is the verdict's, or 2 if there was none, and nothing else can set it.
+  claim result == 2 or review returned result
+  claim tasks.Exit.quit never called
   claim before review(reviewed) { read_shipment returned reviewed }
 
   // A file that can't be read or is refused is never passed over.
