@@ -5,7 +5,7 @@
     stet build
     tmp/main example/shipment.json example/*.csv
 
-The exit code is 0 to release, 1 to hold, and 2 if there's no verdict, because an input was refused or the report couldn't be written. `--help` also exits with 0, and reviews nothing.
+The exit code is 0 to release, 1 to hold, and 2 if there's no verdict, because an input was refused, the report couldn't be written or you asked for `--help`.
 
 In the example, the two logs overlap by five minutes, but their clocks could be seven minutes apart:
 
@@ -87,7 +87,7 @@ The proofs are about runs that finish, and count time in whole seconds. A histor
 
 **The report agrees with the verdict** ([src/main.stet](src/main.stet), [src/hold.stet](src/hold.stet), [src/history.stet](src/history.stet)).
 
-- Once the command line is accepted, the exit code is 0 only if the shipment is released and a report that opens with `RELEASE` was written, and 1 only if it's held and one that opens with `HOLD` was. Otherwise it's 2. There's no verdict after a file couldn't be read or was refused.
+- On any command line, the exit code is 0 only if the shipment is released and a report that opens with `RELEASE` was written, and 1 only if it's held and one that opens with `HOLD` was. Otherwise it's 2. There's no verdict after a file couldn't be read or was refused.
 - A hold has a reason for just the bands that could be over. Its readings, gaps and clock error are each right, are never negative, and add up to the most. Clock error is found to decide just when exact clocks would meet every budget.
 - The history has every second that's charged to a band, as that band's excursion or as a gap, and no other second.
 

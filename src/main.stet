@@ -66,7 +66,11 @@ fn main() -> u8 {
   // A file that can't be read or is refused is never passed over.
   claim before review(_) { not io.read_text failed and not log_file.parse failed }
 
-  options = cli.read<Options>("excursions") catch e { return cli.report(e) }
+  options = cli.read<Options>("excursions", prints_help: false) catch e {
+    _ = cli.report(e)  // This returns 0 for --help, which would pass for a release.
+    return 2
+  }
+
   review(read_shipment(options)) catch e {
     io.report(2, "excursions: {system.unquoted_line(e.reason)}")
   }
