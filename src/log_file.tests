@@ -67,3 +67,9 @@ test "a note may take several lines, or hold a time" {
   expect parse("time,celsius,note\n1970-01-01T00:01:00Z,5,{note}\n1970-01-01T00:02:00Z,9,\n")
     == [Reading { stamp: 60, temperature: 5 }, Reading { stamp: 120, temperature: 9 }]
 }
+
+test "ditto marks can't hide a reading whose time would be refused" {
+  time = each("1970-01-01T00:02:00.5Z", "1970-01-01 00:02", "")
+  text = "time,celsius,note\n1970-01-01T00:01:00Z,5,\"\n{time},50,\"\n1970-01-01T00:03:00Z,5,\n"
+  expect complaint(text) == "line 2: a quote runs over a line break and may hide a reading"
+}
