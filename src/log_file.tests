@@ -73,3 +73,35 @@ test "ditto marks can't hide a reading whose time would be refused" {
   text = "time,celsius,note\n1970-01-01T00:01:00Z,5,\"\n{time},50,\"\n1970-01-01T00:03:00Z,5,\n"
   expect complaint(text) == "line 2: a quote runs over a line break and may hide a reading"
 }
+
+// The header is row 0. Each row has two bits in `marks`, for a stray quote in each of its notes,
+// and one in `bad_times`.
+fn marked_log(layout: Str, marks: Int, bad_times: Int) -> Text {
+  lines = List.filled_by(4, row => {
+    time = if (bad_times >> row) % 2 == 1 { "ERR" } else { "1970-01-01T00:00:0{row}Z" }
+    line = layout
+      .replace("note", if (marks >> row) % 2 == 1 { `"` } else { "note" })
+      .replace("site", if (marks >> (row + 4)) % 2 == 1 { `"` } else { "site" })
+    if row == 0 { line } else { line.replace("time", time).replace("celsius", "50") }
+  })
+
+  lines.join("\n") + "\n"
+}
+
+test "wherever a log has stray quotes, it's refused or each of its rows is read" {
+  layout = each(
+    "time,celsius,note,site",
+    "note,site,time,celsius",
+    "note,time,site,celsius",
+    "celsius,note,time,site",
+  )
+  written = [1, 2, 3].map(stamp => Reading { stamp, temperature: 50 })
+  expect parse(marked_log(layout, 0, 0)) == written
+  for marks in 0..256 {
+    for bad_times in 0..16 by 2 {
+      text = marked_log(layout, marks, bad_times)
+      readings = parse(text) catch _ { continue }
+      expect (text, readings) == (text, written)
+    }
+  }
+}
