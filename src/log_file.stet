@@ -31,12 +31,13 @@ pub fn parse(text: Str) -> List<Reading> {
   claim if succeeds { is_log(result) and text.ends_with("\n") }
 
   var readings = List<Reading>(), reader = csv.named_reader(text, ',')
-  if reader.names.any(name => may_hide_a_reading(name)) {
+  columns = reader.names.size
+  if reader.names.any(name => may_hide_a_reading(name, columns)) {
     fail LogError.reading_in_quotes(reader.line)
   }
 
   while reader.next() {
-    if reader.row.any(cell => may_hide_a_reading(cell)) {
+    if reader.row.any(cell => may_hide_a_reading(cell, columns)) {
       fail LogError.reading_in_quotes(reader.line)
     }
 
@@ -56,8 +57,10 @@ pub fn parse(text: Str) -> List<Reading> {
 }
 
 // Two stray quotes, such as ditto marks in a column of notes, turn the rows between them into one
-// cell. That's valid CSV, but the cell then has a line break and the time of a lost reading.
-fn may_hide_a_reading(cell: Str) -> Bool {
-  cell.has('\n')
-    and cell.lines().any(line => line.split(',').any(part => Instant.read(part.trim()) is not none))
+// cell. That's valid CSV, but the cell then has a line break and a whole row's commas. If the lost
+// row was short of cells, its time may still give it away.
+fn may_hide_a_reading(cell: Str, columns: Int) -> Bool {
+  if not cell.has('\n') { return false }
+  cell.count(",") >= columns - 1
+    or cell.lines().any(line => line.split(',').any(part => Instant.read(part.trim()) is not none))
 }

@@ -105,3 +105,9 @@ test "wherever a log has stray quotes, it's refused or each of its rows is read"
     }
   }
 }
+
+test "ditto marks can't hide a row that's short of cells" {
+  lost = "1970-01-01T00:02:00Z,50\""
+  text = "time,celsius,note\n1970-01-01T00:01:00Z,5,\"\n{lost}\n1970-01-01T00:03:00Z,5,\n"
+  expect complaint(text) == "line 2: a quote runs over a line break and may hide a reading"
+}
