@@ -111,3 +111,9 @@ test "ditto marks can't hide a row that's short of cells" {
   text = "time,celsius,note\n1970-01-01T00:01:00Z,5,\"\n{lost}\n1970-01-01T00:03:00Z,5,\n"
   expect complaint(text) == "line 2: a quote runs over a line break and may hide a reading"
 }
+
+test "a second probe under the name Celsius isn't passed over" {
+  text = "time,celsius,Celsius\n1970-01-01T00:01:00Z,5,50\n1970-01-01T00:02:00Z,5,50\n"
+  expect complaint(text.replace("Celsius", each("Celsius", "celsius\u{a0}", " celsius", "TIME")))
+    == "two columns have the same name, on line 1"
+}
