@@ -1,6 +1,7 @@
 // Reads a logger's CSV file. A doubtful row is refused and never skipped, as it may be the one
 // that shows an excursion.
 import csv
+import unicode
 import ./logger { Reading, is_log }
 import ./profile { Celsius }
 import ./times { Instant }
@@ -36,6 +37,7 @@ pub fn parse(text: Str) -> List<Reading> {
     fail LogError.reading_in_quotes(reader.line)
   }
 
+  reader.rename_columns(name => unicode.name_key(name))
   while reader.next() {
     if reader.row.any(cell => may_hide_a_reading(cell, columns)) {
       fail LogError.reading_in_quotes(reader.line)

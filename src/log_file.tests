@@ -117,3 +117,8 @@ test "a second probe under the name Celsius isn't passed over" {
   expect complaint(text.replace("Celsius", each("Celsius", "celsius\u{a0}", " celsius", "TIME")))
     == "two columns have the same name, on line 1"
 }
+
+test "a column's name may be in any case" {
+  expect parse("Time,CELSIUS\n1970-01-01T00:01:00Z,5\n1970-01-01T00:02:00Z,9\n")
+    == [Reading { stamp: 60, temperature: 5 }, Reading { stamp: 120, temperature: 9 }]
+}
