@@ -122,3 +122,8 @@ test "a column's name may be in any case" {
   expect parse("Time,CELSIUS\n1970-01-01T00:01:00Z,5\n1970-01-01T00:02:00Z,9\n")
     == [Reading { stamp: 60, temperature: 5 }, Reading { stamp: 120, temperature: 9 }]
 }
+
+test "a decimal comma can't spill into a spare column" {
+  text = "time,celsius,\n1970-01-01T00:01:00Z,5,\n1970-01-01T00:02:00Z,8,9\n"
+  expect complaint(text) == "line 3: the temperature may have been split at a decimal comma"
+}
