@@ -127,3 +127,21 @@ test "a decimal comma can't spill into a spare column" {
   text = "time,celsius,\n1970-01-01T00:01:00Z,5,\n1970-01-01T00:02:00Z,8,9\n"
   expect complaint(text) == "line 3: the temperature may have been split at a decimal comma"
 }
+
+test "whatever unnamed columns a log has, a temperature is read whole or refused" {
+  (header, row) = each(
+    ("time,celsius,", "@,#,"),
+    ("time, celsius, , ", "@, #,,"),
+    ("celsius,,time", "#,,@"),
+    (",time,celsius,,note", "17,@,#,,42"),
+    ("time,celsius,,", "@,#,,door open"),
+  )
+  temperature: Celsius = each(8, 8.9, 8.0001, -20.5)
+  first = "{header}\n{row.replace("@", "1970-01-01T00:01:00Z").replace("#", "5")}\n"
+  next = row.replace("@", "1970-01-01T00:02:00Z")
+  expect parse("{first}{next.replace("#", "{temperature}")}\n")[1].temperature == temperature
+
+  // The fraction either adds a cell, or takes the place of an empty one.
+  split = next.replace(each("#", "#,"), "{temperature}".replace(".", ","))
+  expect complaint("{first}{split}\n") != "accepted"
+}
