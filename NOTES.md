@@ -19,6 +19,7 @@
 - A log is refused if its times don't strictly rise, if it has fewer than two readings, or if a temperature is blank, isn't a number or is below absolute zero.
 - A log is refused if its last line has no line break, since it may have been cut in the middle of a number.
 - A log is refused if a quoted cell has a line break, and either as many commas as a row or a time set off by commas or line breaks, since two stray quotes, such as ditto marks, may have swallowed readings.
+- A log is refused if the column after `celsius` has no name and one of its cells is just digits, since a decimal comma may have split the temperature.
 - A column's name may be in any case, and a log is refused if two names differ only in case or in the spaces around them.
 - A log's other columns and blank lines are ignored. An unknown or repeated field in the shipment file is refused, and so is an arrival that isn't after the departure.
 - `max_interval` is compared with the stamps as written. A longer silence covers nothing, but an excursion at either end of it may have lasted all through it, even while another logger was in range.

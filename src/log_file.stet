@@ -13,6 +13,7 @@ Row is csv.Csv
 pub type LogError =
   | out_of_order(line: Int)
   | reading_in_quotes(line: Int)
+  | split_temperature(line: Int)
   | too_few_readings
   | cut_short
 
@@ -22,6 +23,8 @@ pub LogError is Shown {
       :out_of_order(line) => "line {line}: the time isn't later than the one before it"
       :reading_in_quotes(line) =>
         "line {line}: a quote runs over a line break and may hide a reading"
+      :split_temperature(line) =>
+        "line {line}: the temperature may have been split at a decimal comma"
       :too_few_readings => "a log needs at least two readings"
       :cut_short => "the last line has no line break, so the file may have been cut short"
     }
@@ -44,6 +47,7 @@ pub fn parse(text: Str) -> List<Reading> {
     }
 
     row = reader.decode<Row>(csv.RecordOptions { trim_cells: true })
+    if may_have_split_temperature(reader) { fail LogError.split_temperature(reader.line) }
     if readings.last() is some(previous) and row.time.second <= previous.stamp {
       fail LogError.out_of_order(reader.line)
     }
@@ -65,4 +69,12 @@ fn may_hide_a_reading(cell: Str, columns: Int) -> Bool {
   if not cell.has('\n') { return false }
   cell.count(",") >= columns - 1
     or cell.lines().any(line => line.split(',').any(part => Instant.read(part.trim()) is not none))
+}
+
+// If there's a spare column after the temperature, 8,9 fits in the row, and would be read as 8.
+fn may_have_split_temperature(reader: csv.Reader) -> Bool {
+  column = reader.names.find("celsius") else panic("the row was decoded")
+  if reader.names.get(column + 1) != "" { return false }
+  spare = reader.row[column + 1].trim()
+  not spare.is_empty() and spare.bytes.all(byte => byte.is_digit())
 }

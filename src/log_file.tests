@@ -131,7 +131,7 @@ test "a decimal comma can't spill into a spare column" {
 test "whatever unnamed columns a log has, a temperature is read whole or refused" {
   (header, row) = each(
     ("time,celsius,", "@,#,"),
-    ("time, celsius, , ", "@, #,,"),
+    ("time, celsius, ,", "@, #,,"),
     ("celsius,,time", "#,,@"),
     (",time,celsius,,note", "17,@,#,,42"),
     ("time,celsius,,", "@,#,,door open"),
