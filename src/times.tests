@@ -16,3 +16,8 @@ expect length_text(72 * 3600 + 5) == "72h 5s"
 test "a length reads back as it was written" (seconds: u32) {
   expect Length.read(length_text(seconds)) == Length { seconds }
 }
+
+test "a fraction that's too fine for the parser isn't dropped" {
+  expect Length.read(each("4m0.0000009s", "999ns", "0.000277778h")) is none
+  expect Instant.read("2027-01-04T08:00:00.0000000009Z") is none
+}
