@@ -22,6 +22,7 @@
 - A log is refused if the column after `celsius` has no name and one of its cells is just digits, since a decimal comma may have split the temperature.
 - A column's name may be in any case, and a log is refused if two names differ only in case or in the spaces around them.
 - A log's other columns and blank lines are ignored. An unknown or repeated field in the shipment file is refused, and so is an arrival that isn't after the departure.
+- A length of time is refused if it uses `ns`, or has a digit that could stand for less than a microsecond.
 - `max_interval` is compared with the stamps as written. A longer silence covers nothing, but an excursion at either end of it may have lasted all through it, even while another logger was in range.
 - Time outside the trip is charged only as far as clock error could bring it inside.
 - The report gives all times in UTC, and lists the loggers by their first reading.

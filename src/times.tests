@@ -48,5 +48,5 @@ test "a length is read exactly or refused, in any unit and to any number of plac
 test "a time's fraction has to be all zeros, however long it is" {
   zeros = "0".repeat(each(1..20))
   expect Instant.read("1970-01-01T00:01:00.{zeros}Z") == Instant { second: 60 }
-  expect Instant.read("1970-01-01T00:01:00.{zeros}1Z") is none
+  expect Instant.read("1970-01-01T00:01:00{each(".", ",")}{zeros}1Z") is none
 }
