@@ -70,7 +70,7 @@ The proofs are about runs that finish, and count time in whole seconds. A histor
 - In every history that fits, a released shipment is within every budget, whatever the clocks did within their bounds, and whatever the temperature was while no logger covered it.
 - In every history that fits, the time in each band and the total out of range are between the least and the most.
 - A band's most is exactly the number of seconds of the trip at which some clock error leaves a gap or has a log show that band. So no second is charged to it twice, and no logger excuses another.
-- If a reading in a band is stamped after departure and before arrival, that band's most is above zero.
+- If some clock error could put a reading in a band inside the trip, or on either end of it, that band's most is above zero. The exception is a log that surely ended by departure, or began no earlier than arrival.
 
 **No hold is needless** ([src/extremes.stet](src/extremes.stet)).
 

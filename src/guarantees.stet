@@ -72,7 +72,8 @@ pub proof fn nothing_over_budget_is_released(shipment: Shipment, history: fn(Int
   real_time_is_within_the_bounds(shipment, history)
 }
 
-// A reading in a band is charged to it, whatever the other readings and the other loggers say.
+// A reading in a band is charged to it if any clock error could put it in the trip, whatever the
+// other readings and the other loggers say.
 pub proof fn no_reading_is_excused(
   shipment: Shipment,
   logger: Logger,
@@ -80,16 +81,27 @@ pub proof fn no_reading_is_excused(
   at: Int,
 ) {
   require shipment.loggers.has(logger), is_log(readings), are_between(logger.intervals, readings)
-  require 0 <= at < readings.size, shipment.trip.start < readings[at].stamp < shipment.trip.end
+  require 0 <= at < readings.size, shipment.trip.start < shipment.trip.end
+
+  spec stamp = readings[at].stamp
+  spec earliest = shipment.trip.start - logger.clock_error
+  spec latest = shipment.trip.end + logger.clock_error
+
+  require earliest <= stamp <= latest
+
+  // A log that can only touch an end of the trip shares no time with it.
+  require readings[0].stamp < latest, readings[readings.size - 1].stamp > earliest
+
   claim every charge in shipment.assess().charges {
     if charge.band.range.has(readings[at].temperature) { charge.spent.most > 0 }
   }
 
-  // This second is in an interval that starts or ends with the reading.
-  spec second = if at == 0 { readings[at].stamp } else { readings[at].stamp - 1 }
+  // This stamp is in an interval that starts or ends with the reading.
+  spec beside = if at == 0 or stamp == earliest { stamp } else { stamp - 1 }
+  spec second = min(max(beside, shipment.trip.start), shipment.trip.end - 1)
   prove every band in shipment.profile.bands {
     if band.range.has(readings[at].temperature) {
-      logger.shows(second, band.range) and shipment.may_be_in(second, band)
+      logger.shows(beside, band.range) and shipment.may_be_in(second, band)
     }
   }
 
