@@ -4,16 +4,20 @@
 - **Is a clock error one fixed offset, or can it drift?** We take the safer reading: a clock may be off by a different amount at each moment, within its bound. So each excursion may be longer than logged by twice the bound.
 - **Does time in a far band also spend the nearer bands' budgets?** We say no: each budget is for the time in that band alone.
 - **Which band pays when loggers side by side show different bands?** We don't pick one. The time counts toward the most of each band, toward the least of neither, and once in the total.
-- **Was a logger with the shipment for all of its log?** We assume so, between departure and arrival. Readings from a logger that was waiting in a depot have to be cut from its file first.
+- **Was a logger with the shipment for all of its log?** We assume so, between departure and arrival. Readings from a logger that was waiting in a depot have to be cut from its file first, or they can cover a real gap.
+- **Does an excursion go on after a log that ends in it?** We say no, if another logger covers the time, and likewise before a log starts. So a logger that dies at 50 °C is charged only up to its last reading. Charging on would also hold shipments whose logger was taken out on a warm dock, unless the shipment file said which leg each logger was meant for.
+- **Should a log that shares no time with the trip be refused?** We accept it and charge nothing, even if its last reading is out of range exactly at departure, or its first at arrival. So another day's file under the right name goes unnoticed if other loggers cover the trip.
+- **Should the shipment file give each log's number of readings?** It doesn't, so a log that's cut at the end of a line passes for a shorter one. If another logger covers the lost time, an excursion in it goes unseen.
+- **Should a log's unknown columns be refused?** We ignore them, so that exports can be read as they are. That also ignores a second probe under `celsius2`, and the 9 of `8,9` if it lands in a named column.
 
 ## Rules that must always hold
 1. A shipment is never released if any clock error within the stated bounds could put it over a budget.
 2. Time that no logger covered, or that might be hiding at a handover, is never assumed safe.
 3. Loggers that ran side by side never charge a budget twice for the same minutes.
-4. An excursion that one logger saw is never excused by another logger, and no temperature outside the allowed range is free.
+4. Time that one log shows out of range is never excused by another logger, and no temperature outside the allowed range is free.
 5. What was really spent is never below the least or above the most that's reported.
 6. A shipment is held only when the worst case really is over a budget.
-7. A file that is missing, damaged or ambiguous gets no verdict.
+7. A file that is missing, visibly damaged or ambiguous gets no verdict.
 
 ## Other rules that a user would notice
 - A log is refused if its times don't strictly rise, if it has fewer than two readings, or if a temperature is blank, isn't a number or is below absolute zero.

@@ -57,6 +57,7 @@ Times have a zone, as in `2027-01-04T08:00:00Z` or `2027-01-04 09:00:00+01:00`. 
 - **A clock** may be off by a different amount at each moment, so each end of an excursion or a gap may move by the clock error.
 - **A gap** is time that no logger is sure to have covered. The temperature could be anything, so it counts toward the most of every band. If any band has a budget of zero, any gap means a hold.
 - **Loggers side by side** charge a band once for the same time. One that's in range doesn't excuse one that isn't. If they show different bands, the time counts toward the most of each and the least of neither.
+- **A log** says nothing about the time before its first reading or after its last, even if that reading is out of range. That time is left to the other loggers, or is a gap.
 - **The verdict** is release when every band's most is within its budget. Each band's most is its own worst case, so the bands needn't add up to the total, which counts each second once.
 
 ## What's proved, and what's tested
@@ -69,7 +70,7 @@ The proofs are about runs that finish, and count time in whole seconds. A histor
 
 - In every history that fits, a released shipment is within every budget, whatever the clocks did within their bounds, and whatever the temperature was while no logger covered it.
 - In every history that fits, the time in each band and the total out of range are between the least and the most.
-- A band's most is exactly the number of seconds of the trip at which some clock error leaves a gap or has a log show that band. So no second is charged to it twice, and no logger excuses another.
+- A band's most is exactly the number of seconds of the trip at which some clock error leaves a gap or has a log show that band. So no second is charged to it twice, and no logger excuses what another shows between its first reading and its last.
 - If some clock error could put a reading in a band inside the trip, or on either end of it, that band's most is above zero. The exception is a log that surely ended by departure, or began no earlier than arrival.
 
 **No hold is needless** ([src/extremes.stet](src/extremes.stet)).
@@ -97,7 +98,7 @@ The last two stop at the figures. Putting those into the report's tables is only
 
 - **From the text of the files to the whole report.** Drawn shipments, with up to four loggers and six bands, are run through the command and compared with a model that shares no code with it ([src/model.tests](src/model.tests)). This is what checks decoding JSON, CSV, times and temperatures, that no row is lost, that a log gets its own file's name, and that sound files are accepted. It also checks the report's words and figures, the history's order, the loggers that it names, and whether a gap is called hidden.
 - **That `fits` says what this page says.** That model checks it, and so does a test that tries every pair of clocks on tiny shipments.
-- **Which files are refused,** beyond the rules above. Samples are cut or damaged at every byte, and read from a failing disk. Damage that leaves a sound file can't be seen, such as a changed digit, or a log that's cut at the end of a line.
+- **Which files are refused,** beyond the rules above. Samples are cut or damaged at every byte, and read from a failing disk. Damage that leaves a sound file can't be seen, such as a changed digit, a decimal comma that spills into a named column, or a log that's cut at the end of a line.
 - **The built program,** on a million readings (test/run.sh).
 
 ### Checked at run time

@@ -70,3 +70,14 @@ test "when loggers show different bands, either may pay, and the total counts th
   expect assessment.bounds() == [(0, 0), (0, 10), (0, 10)]
   expect assessment.total == Spent { least: 10, most: 10 }
 }
+
+// These two are open questions in NOTES.md.
+test "an excursion ends with its log, if another logger covers the rest" {
+  steady = logger(0, 0, [5, 5, 5, 5, 5, 5])
+  expect assessed(50, 99, [steady, logger(0, 0, [5, 12])]).bounds() == [(0, 0), (0, 10), (0, 0)]
+}
+
+test "a log that shares no time with the trip is charged nothing, even if it touches an end" {
+  outside = logger(each(-99, -10, 10, 99), 0, [50, 50])
+  expect assessed(10, 0, [logger(0, 0, [5, 5]), outside]).is_released()
+}
