@@ -1,10 +1,6 @@
 # Notes
 
 ## Open questions about the spec
-- **Is a clock error one fixed offset, or can it drift?** We take the safer reading: a clock may be off by a different amount at each moment, within its bound. So each excursion may be longer than logged by twice the bound.
-- **Does time in a far band also spend the nearer bands' budgets?** We say no: each budget is for the time in that band alone.
-- **Which band pays when loggers side by side show different bands?** We don't pick one. The time counts toward the most of each band, toward the least of neither, and once in the total.
-- **Was a logger with the shipment for all of its log?** We assume so, between departure and arrival. Readings from a logger that was waiting in a depot have to be cut from its file first, or they can cover a real gap.
 - **Does an excursion go on after a log that ends in it?** We say no, if another logger covers the time, and likewise before a log starts. So a logger that dies at 50 °C is charged only up to its last reading. Charging on would also hold shipments whose logger was taken out on a warm dock, unless the shipment file said which leg each logger was meant for.
 - **Should a log that shares no time with the trip be refused?** We accept it and charge nothing, even if its last reading is out of range exactly at departure, or its first at arrival. So another day's file under the right name goes unnoticed if other loggers cover the trip.
 - **Should the shipment file give each log's number of readings?** It doesn't, so a log that's cut at the end of a line passes for a shorter one. If another logger covers the lost time, an excursion in it goes unseen.
@@ -20,6 +16,10 @@
 7. A file that is missing, visibly damaged or ambiguous gets no verdict.
 
 ## Other rules that a user would notice
+- A clock may drift: it may be off by a different amount at each moment, within its bound. So each excursion may be longer than logged by twice the bound.
+- Each budget is for the time in its own band alone. Time in a far band doesn't spend a nearer band's budget.
+- When loggers side by side show different bands, the time counts toward the most of each band, toward the least of neither, and once in the total.
+- A logger counts as being with the shipment for all of its log between departure and arrival. Readings from a logger that was waiting in a depot have to be cut from its file first, or they can cover a real gap.
 - A log is refused if its times don't strictly rise, if it has fewer than two readings, or if a temperature is blank, isn't a number or is below absolute zero.
 - A log is refused if its last line has no line break, since it may have been cut in the middle of a number.
 - A log is refused if a quoted cell has a line break, and either as many commas as a row or a time set off by commas or line breaks, since two stray quotes, such as ditto marks, may have swallowed readings.
