@@ -214,6 +214,131 @@ test "a release whose report was lost is no verdict" with scenarios {
   })
 }
 
+// A trip from 08:00 to 09:00, with two loggers.
+const one_hour = """
+  \{"shipment": "T", "departed": "2027-01-04T08:00:00Z", "arrived": "2027-01-04T09:00:00Z",
+   "allowed": \{"low": 2, "high": 8}, "colder": [],
+   "warmer": [\{"up_to": 15, "budget": "2h"}, \{"budget": "15m"}],
+   "loggers": [\{"file": "a.csv", "clock_error": "0s", "max_interval": "30m"},
+               \{"file": "b.csv", "clock_error": "0s", "max_interval": "30m"}]}
+  """
+
+const steady = log(["08:00 5", "08:30 5", "09:00 5"])
+
+fn with_clock_errors(a: Str, b: Str = "0s") -> Text {
+  one_hour
+    .replace(`"a.csv", "clock_error": "0s"`, "\"a.csv\", \"clock_error\": \"{a}\"")
+    .replace(`"b.csv", "clock_error": "0s"`, "\"b.csv\", \"clock_error\": \"{b}\"")
+}
+
+fn run_on(shipment: Str, a: Str, b: Str = steady) -> CommandResult {
+  write_file("s.json", shipment)
+  write_file("a.csv", a)
+  write_file("b.csv", b)
+  run_command("s.json a.csv b.csv")
+}
+
+test "a logger that dies hot is charged until arrival, though another stays in range"
+    with scenarios {
+  with_tool(() => {
+    outcome = run_on(one_hour, log(["08:00 5", "08:10 5", "08:20 50"]))
+    expect outcome == CommandResult {
+      exit_code: 1,
+      stdout: """
+        HOLD: T
+        Trip: 2027-01-04T08:00:00Z to 2027-01-04T09:00:00Z (1h)
+        Allowed: 2 to 8 °C
+
+        Band                 Budget  Least  Most  Standing
+        below 2 °C               0s     0s    0s  nothing spent
+        above 8 up to 15 °C      2h     0s   50m  at least 1h 10m left
+        above 15 °C             15m     0s   50m  MAY BE OVER by 35m
+        Total out of range              0s   50m
+
+        Held for     Readings  + Gaps  + Clock error  = Most  Budget
+        above 15 °C       50m      0s             0s     50m     15m
+
+        Earliest start        Latest end            Up to  What may have happened
+        2027-01-04T08:10:00Z  2027-01-04T09:00:00Z    50m  above 8 up to 15 °C: a.csv
+        2027-01-04T08:10:00Z  2027-01-04T09:00:00Z    50m  above 15 °C: a.csv
+
+        Logger  First reading         Last reading          Clock error  Max interval
+        a.csv   2027-01-04T08:00:00Z  2027-01-04T08:20:00Z           0s           30m
+        b.csv   2027-01-04T08:00:00Z  2027-01-04T09:00:00Z           0s           30m
+        a.csv ends out of range, so its excursion may have lasted until arrival.
+
+        """,
+    }
+  })
+}
+
+test "a warm handover is charged from departure to arrival" with scenarios {
+  with_tool(() => {
+    outcome = run_on(
+      with_clock_errors("2m", "1m"),
+      log(["07:50 5", "08:20 5", "08:35 12"]),
+      log(["08:25 12", "08:40 5", "09:10 5"]),
+    )
+    expect outcome == CommandResult {
+      stdout: """
+        RELEASE: T
+        Trip: 2027-01-04T08:00:00Z to 2027-01-04T09:00:00Z (1h)
+        Allowed: 2 to 8 °C
+
+        Band                 Budget  Least  Most  Standing
+        below 2 °C               0s     0s    0s  nothing spent
+        above 8 up to 15 °C      2h     0s    1h  at least 1h left
+        above 15 °C             15m     0s    0s  nothing spent
+        Total out of range              0s    1h
+
+        Earliest start        Latest end            Up to  What may have happened
+        2027-01-04T08:00:00Z  2027-01-04T09:00:00Z     1h  above 8 up to 15 °C: a.csv, b.csv
+
+        Logger  First reading         Last reading          Clock error  Max interval
+        a.csv   2027-01-04T07:50:00Z  2027-01-04T08:35:00Z           2m           30m
+        b.csv   2027-01-04T08:25:00Z  2027-01-04T09:10:00Z           1m           30m
+        a.csv ends out of range, so its excursion may have lasted until arrival.
+        b.csv begins out of range, so its excursion may have begun at departure.
+
+        """,
+    }
+  })
+}
+
+test "a log that ends cold at departure is charged for the whole trip" with scenarios {
+  with_tool(() => {
+    shipment = with_clock_errors("1m").replace("[]", `[{"down_to": 0, "budget": "30m"}]`)
+    outcome = run_on(shipment, log(["07:40 1", "08:00 1"]))
+    expect outcome == CommandResult {
+      exit_code: 1,
+      stdout: """
+        HOLD: T
+        Trip: 2027-01-04T08:00:00Z to 2027-01-04T09:00:00Z (1h)
+        Allowed: 2 to 8 °C
+
+        Band                  Budget  Least  Most  Standing
+        below 0 °C                0s     0s    0s  nothing spent
+        below 2 down to 0 °C     30m     0s    1h  MAY BE OVER by 30m
+        above 8 up to 15 °C       2h     0s    0s  nothing spent
+        above 15 °C              15m     0s    0s  nothing spent
+        Total out of range               0s    1h
+
+        Held for              Readings  + Gaps  + Clock error  = Most  Budget
+        below 2 down to 0 °C        1h      0s             0s      1h     30m
+
+        Earliest start        Latest end            Up to  What may have happened
+        2027-01-04T08:00:00Z  2027-01-04T09:00:00Z     1h  below 2 down to 0 °C: a.csv
+
+        Logger  First reading         Last reading          Clock error  Max interval
+        a.csv   2027-01-04T07:40:00Z  2027-01-04T08:00:00Z           1m           30m
+        b.csv   2027-01-04T08:00:00Z  2027-01-04T09:00:00Z           0s           30m
+        a.csv ends out of range, so its excursion may have lasted until arrival.
+
+        """,
+    }
+  })
+}
+
 // Writes the files that this seed draws, and runs the command on them.
 fn checked_against_the_model(seed: u64) -> Text {
   var rng = random.new(seed)
