@@ -5,6 +5,10 @@ import random
 pub data Point { stamp: Int, temperature: Int }
 pub data Log { name: Text, clock_error: Int, max_interval: Int, points: List<Point> }
 
+pub fn Log.first(self) -> Point { @points[0] }
+
+pub fn Log.last(self) -> Point { @points[@points.size - 1] }
+
 // Zone 0 is the allowed range, 1 is the first band above it, and -1 is the first below. An edge is
 // the last temperature of a zone, going outward, so each side has a band for each of its edges.
 pub data Side { edges: List<Int>, budgets: List<Int> }
@@ -65,7 +69,7 @@ fn draw_log(
   steadiness = one_of(edit rng, [2, 5, 20])
   end = to + clock_error + between(edit rng, -3, 6)
   var stamp = from - clock_error - between(edit rng, -3, 6)
-  var temperature = usual
+  var temperature = if rng.below(steadiness) == 0 { one_of(edit rng, unusual) } else { usual }
   var points = List<Point>()
   loop {
     points.push(Point { stamp, temperature })

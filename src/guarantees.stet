@@ -108,6 +108,32 @@ pub proof fn no_reading_is_excused(
   prove shipment.trip.each_second()[second - shipment.trip.start] == second
 }
 
+// The temperature is in the band, or can't return to the allowed range without crossing it.
+spec fn is_in_or_past(temperature: Celsius, band: Band, allowed: Range) -> Bool {
+  band.range.has(temperature)
+    or allowed.high < band.range.low <= temperature
+    or temperature <= band.range.high < allowed.low
+}
+
+// Each second that could lie before a log's first reading or after its last is charged to that
+// reading's band and to the nearer ones, whatever the other loggers say.
+pub proof fn no_excursion_is_cut_off(shipment: Shipment, logger: Logger, readings: [Reading]) {
+  require shipment.loggers.has(logger), is_log(readings), are_between(logger.intervals, readings)
+
+  spec allowed = shipment.profile.allowed
+  spec first = readings[0]
+  spec last = readings[readings.size - 1]
+
+  claim every charge in shipment.assess().charges {
+    charge.spent.most >= shipment.trip.each_second().count(second => {
+      (second - logger.clock_error < first.stamp
+          and is_in_or_past(first.temperature, charge.band, allowed))
+        or (second + logger.clock_error >= last.stamp
+          and is_in_or_past(last.temperature, charge.band, allowed))
+    })
+  }
+}
+
 // A log whose readings are all allowed shows no band, whatever its clock did.
 pub proof fn allowed_readings_show_no_band(profile: Profile, logger: Logger, readings: [Reading]) {
   require are_between(logger.intervals, readings)

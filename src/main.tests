@@ -378,6 +378,8 @@ test "the drawn shipments reach every kind of verdict, standing and event" with 
       ".csv, ",
       ".csv and ",
       "The whole trip",
+      "begins out of range",
+      "ends out of range",
     ] {
       expect (words, reports.any(report => report.contains(words))) == (words, true)
     }

@@ -1,7 +1,7 @@
 // A slow, plain model of the command, from README.md. For each tick of the trip, it tries all that
 // the clocks could show together. It uses none of the program's code, and has to stay that way.
 import random
-import ./drawn { Drawn, Log, Side, degrees }
+import ./drawn { Drawn, Log, Point, Side, degrees }
 
 fn Drawn.zone_of(self, temperature: Int) -> Int {
   @warmer.edges.count(edge => temperature > edge) - @colder.edges.count(edge => temperature < edge)
@@ -29,14 +29,20 @@ fn Drawn.band_name(self, zone: Int) -> Text {
   "{side} {degrees(edges[zone.abs() - 1])}{far} °C"
 }
 
-// What a log says at one stamp. Outside the log, there are no zones.
+// What a log says at one stamp. By default, there are no zones.
 data View { is_covered: Bool = false, low: Int = 1, high: Int = 0 }
 
 fn View.has(self, zone: Int) -> Bool { @low <= zone <= @high }
 
+// Past an end that's out of range, a log is in a silence between that reading and an allowed one.
+fn Drawn.view_beyond(self, end: Point) -> View {
+  zone = @zone_of(end.temperature)
+  if zone == 0 { View {} } else { View { low: min(zone, 0), high: max(zone, 0) } }
+}
+
 fn Drawn.view(self, log: Log, stamp: Int) -> View {
-  at = log.points.find_where(point => point.stamp > stamp) else return View {}
-  before = log.points.get(at - 1) else return View {}
+  at = log.points.find_where(point => point.stamp > stamp) else return @view_beyond(log.last())
+  before = log.points.get(at - 1) else return @view_beyond(log.first())
   after = log.points[at]
   (a, b) = (@zone_of(before.temperature), @zone_of(after.temperature))
   View {
@@ -173,7 +179,7 @@ fn run_from(flags: [Bool], start: Int) -> Int? {
 }
 
 fn Drawn.listed_logs(self) -> List<Log> {
-  @logs.sorted_by(log => (log.points[0].stamp, log.name[..]))
+  @logs.sorted_by(log => (log.first().stamp, log.name[..]))
 }
 
 fn Drawn.names_where(self, is_named: fn(Log) -> Bool) -> List<Text> {
@@ -226,8 +232,18 @@ fn Drawn.history_lines(self) -> List<Text> {
 fn Drawn.logger_lines(self) -> List<Text> {
   var lines: List<Text> = ["Logger First reading Last reading Clock error Max interval"]
   for log in @listed_logs() {
-    ends = "{@time(log.points[0].stamp)} {@time(log.points[log.points.size - 1].stamp)}"
+    ends = "{@time(log.first().stamp)} {@time(log.last().stamp)}"
     lines.push("{log.name} {ends} {@length(log.clock_error)} {@length(log.max_interval)}")
+  }
+
+  for log in @listed_logs() {
+    if @zone_of(log.first().temperature) != 0 and -log.clock_error < log.first().stamp {
+      lines.push("{log.name} begins out of range, so its excursion may have begun at departure.")
+    }
+
+    if @zone_of(log.last().temperature) != 0 and @arrival + log.clock_error > log.last().stamp {
+      lines.push("{log.name} ends out of range, so its excursion may have lasted until arrival.")
+    }
   }
 
   lines
