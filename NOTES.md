@@ -1,7 +1,6 @@
 # Notes
 
 ## Open questions about the spec
-- **Does an excursion go on after a log that ends in it?** We say no, if another logger covers the time, and likewise before a log starts. So a logger that dies at 50 °C is charged only up to its last reading. Charging on would also hold shipments whose logger was taken out on a warm dock, unless the shipment file said which leg each logger was meant for.
 - **Should a log that shares no time with the trip be refused?** We accept it and charge nothing, even if its last reading is out of range exactly at departure, or its first at arrival. So another day's file under the right name goes unnoticed if other loggers cover the trip.
 - **Should the shipment file give each log's number of readings?** It doesn't, so a log that's cut at the end of a line passes for a shorter one. If another logger covers the lost time, an excursion in it goes unseen.
 - **Should a log's unknown columns be refused?** We ignore them, so that exports can be read as they are. That also ignores a second probe under `celsius2`, and the 9 of `8,9` if it lands in a named column.
@@ -10,7 +9,7 @@
 1. A shipment is never released if any clock error within the stated bounds could put it over a budget.
 2. Time that no logger covered, or that might be hiding at a handover, is never assumed safe.
 3. Loggers that ran side by side never charge a budget twice for the same minutes.
-4. Time that one log shows out of range is never excused by another logger, and no temperature outside the allowed range is free.
+4. An excursion that one logger saw is never excused by another logger, and no temperature outside the allowed range is free.
 5. What was really spent is never below the least or above the most that's reported.
 6. A shipment is held only when the worst case really is over a budget.
 7. A file that is missing, visibly damaged or ambiguous gets no verdict.
@@ -28,5 +27,6 @@
 - A log's other columns and blank lines are ignored. An unknown or repeated field in the shipment file is refused, and so is an arrival that isn't after the departure.
 - A length of time is refused if it uses `ns`, or has a digit that could stand for less than a microsecond.
 - `max_interval` is compared with the stamps as written. A longer silence covers nothing, but an excursion at either end of it may have lasted all through it, even while another logger was in range.
+- Rule 4 holds even if the log begins or ends in the excursion. The time beyond that end is a silence of that logger, and a hold counts it under "Readings". Where some clock error puts any of it inside the trip, a line under the table of loggers says so, in that table's order, with a log's beginning before its end.
 - Time outside the trip is charged only as far as clock error could bring it inside.
 - The report gives all times in UTC, and lists the loggers by their first reading.

@@ -57,8 +57,12 @@ Times have a zone, as in `2027-01-04T08:00:00Z` or `2027-01-04 09:00:00+01:00`. 
 - **A clock** may be off by a different amount at each moment, so each end of an excursion or a gap may move by the clock error.
 - **A gap** is time that no logger is sure to have covered. The temperature could be anything, so it counts toward the most of every band. If any band has a budget of zero, any gap means a hold.
 - **Loggers side by side** charge a band once for the same time. One that's in range doesn't excuse one that isn't. If they show different bands, the time counts toward the most of each and the least of neither.
-- **A log** says nothing about the time before its first reading or after its last, even if that reading is out of range. That time is left to the other loggers, or is a gap.
+- **A log that ends out of range** hasn't shown that the excursion ended. It covers none of the later time, and all of that time counts toward the most of the last reading's band and of each band nearer the allowed range, whatever the other loggers show. The same goes for the time before a first reading that's out of range. A first or last reading that's in range carries nothing on.
 - **The verdict** is release when every band's most is within its budget. Each band's most is its own worst case, so the bands needn't add up to the total, which counts each second once.
+
+## Limits
+
+- **A warm handover is charged heavily.** A logger that's stopped on a warm dock is charged until arrival, and one that's started there is charged from departure, even if another logger was in range all that time.
 
 ## What's proved, and what's tested
 
@@ -70,8 +74,9 @@ The proofs are about runs that finish, and count time in whole seconds. A histor
 
 - In every history that fits, a released shipment is within every budget, whatever the clocks did within their bounds, and whatever the temperature was while no logger covered it.
 - In every history that fits, the time in each band and the total out of range are between the least and the most.
-- A band's most is exactly the number of seconds of the trip at which some clock error leaves a gap or has a log show that band. So no second is charged to it twice, and no logger excuses what another shows between its first reading and its last.
-- If some clock error could put a reading in a band inside the trip, or on either end of it, that band's most is above zero. The exception is a log that surely ended by departure, or began no earlier than arrival.
+- A band's most is exactly the number of seconds of the trip at which some clock error leaves a gap or has a log show that band. So no second is charged to it twice, and no logger excuses what another shows.
+- If some clock error could put a reading in a band inside the trip, or on either end of it, that band's most is above zero.
+- If a log begins or ends out of range, each second of the trip that some clock error puts beyond that end is in the most of that reading's band, and of each band nearer the allowed range.
 
 **No hold is needless** ([src/extremes.stet](src/extremes.stet)).
 
@@ -84,7 +89,7 @@ The proofs are about runs that finish, and count time in whole seconds. A histor
 
 - The trip and the allowed range are as given. Each band has the edges and the budget that were given for it, and what lies beyond has a budget of zero. Every temperature is either allowed or in exactly one band.
 - The logs are exactly those that are listed, and each has the clock error and the longest interval that are listed under its name.
-- A log that's accepted has at least two readings, in rising order, and ends with a line break. Its intervals run from each reading to the next, and hold just the temperatures between the two.
+- A log that's accepted has at least two readings, in rising order, and ends with a line break. Its intervals run from each reading to the next, and hold just the temperatures between the two. Beyond an end, it shows just those between that reading and the allowed range, or none if the reading is allowed.
 
 **The report agrees with the verdict** ([src/main.stet](src/main.stet), [src/hold.stet](src/hold.stet), [src/history.stet](src/history.stet)).
 
@@ -96,7 +101,7 @@ The last two stop at the figures. Putting those into the report's tables is only
 
 ### Only tested
 
-- **From the text of the files to the whole report.** Drawn shipments, with up to four loggers and six bands, are run through the command and compared with a model that shares no code with it ([src/model.tests](src/model.tests)). This is what checks decoding JSON, CSV, times and temperatures, that no row is lost, that a log gets its own file's name, and that sound files are accepted. It also checks the report's words and figures, the history's order, the loggers that it names, and whether a gap is called hidden.
+- **From the text of the files to the whole report.** Drawn shipments, with up to four loggers and six bands, are run through the command and compared with a model that shares no code with it ([src/model.tests](src/model.tests)). This is what checks decoding JSON, CSV, times and temperatures, that no row is lost, that a log gets its own file's name, and that sound files are accepted. It also checks the report's words and figures, the history's order, the loggers that it names, whether a gap is called hidden, and the lines that say a log begins or ends out of range.
 - **That `fits` says what this page says.** That model checks it, and so does a test that tries every pair of clocks on tiny shipments.
 - **Which files are refused,** beyond the rules above. Samples are cut or damaged at every byte, and read from a failing disk. Damage that leaves a sound file can't be seen, such as a changed digit, a decimal comma that spills into a named column, or a log that's cut at the end of a line.
 - **The built program,** on a million readings (test/run.sh).

@@ -80,7 +80,8 @@ pub proof fn no_reading_is_excused(
   readings: [Reading],
   at: Int,
 ) {
-  require shipment.loggers.has(logger), is_log(readings), are_between(logger.intervals, readings)
+  require shipment.loggers.has(logger), is_log(readings)
+  require logger.has_log(readings, shipment.profile.allowed)
   require 0 <= at < readings.size, shipment.trip.start < shipment.trip.end
 
   spec stamp = readings[at].stamp
@@ -89,15 +90,12 @@ pub proof fn no_reading_is_excused(
 
   require earliest <= stamp <= latest
 
-  // A log that can only touch an end of the trip shares no time with it.
-  require readings[0].stamp < latest, readings[readings.size - 1].stamp > earliest
-
   claim every charge in shipment.assess().charges {
     if charge.band.range.has(readings[at].temperature) { charge.spent.most > 0 }
   }
 
-  // This stamp is in an interval that starts or ends with the reading.
-  spec beside = if at == 0 or stamp == earliest { stamp } else { stamp - 1 }
+  // This stamp is in the interval or the silence that starts or ends with the reading.
+  spec beside = if stamp == earliest { stamp } else { stamp - 1 }
   spec second = min(max(beside, shipment.trip.start), shipment.trip.end - 1)
   prove every band in shipment.profile.bands {
     if band.range.has(readings[at].temperature) {
@@ -118,7 +116,8 @@ spec fn is_in_or_past(temperature: Celsius, band: Band, allowed: Range) -> Bool 
 // Each second that could lie before a log's first reading or after its last is charged to that
 // reading's band and to the nearer ones, whatever the other loggers say.
 pub proof fn no_excursion_is_cut_off(shipment: Shipment, logger: Logger, readings: [Reading]) {
-  require shipment.loggers.has(logger), is_log(readings), are_between(logger.intervals, readings)
+  require shipment.loggers.has(logger), is_log(readings)
+  require logger.has_log(readings, shipment.profile.allowed)
 
   spec allowed = shipment.profile.allowed
   spec first = readings[0]
@@ -131,12 +130,29 @@ pub proof fn no_excursion_is_cut_off(shipment: Shipment, logger: Logger, reading
         or (second + logger.clock_error >= last.stamp
           and is_in_or_past(last.temperature, charge.band, allowed))
     })
+  } by {
+    prove shipment.profile.bands.has(charge.band)
+    prove every second: Int {
+      if second - logger.clock_error < first.stamp
+          and is_in_or_past(first.temperature, charge.band, allowed) {
+        logger.shows(second - logger.clock_error, charge.band.range)
+          and shipment.may_be_in(second, charge.band)
+      }
+    }
+
+    prove every second: Int {
+      if second + logger.clock_error >= last.stamp
+          and is_in_or_past(last.temperature, charge.band, allowed) {
+        logger.shows(second + logger.clock_error, charge.band.range)
+          and shipment.may_be_in(second, charge.band)
+      }
+    }
   }
 }
 
 // A log whose readings are all allowed shows no band, whatever its clock did.
 pub proof fn allowed_readings_show_no_band(profile: Profile, logger: Logger, readings: [Reading]) {
-  require are_between(logger.intervals, readings)
+  require logger.has_log(readings, profile.allowed)
   require every reading in readings { profile.allowed.has(reading.temperature) }
   claim every band in profile.bands {
     every second: Int { not logger.may_show(second, band.range) }

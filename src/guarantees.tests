@@ -1,6 +1,6 @@
 // The proofs show that the bounds are safe. This shows that they aren't loose: on tiny shipments,
 // it tries every way for two clocks to drift without running backward.
-import ./logger { Logger, Reading, intervals_between }
+import ./logger { Logger, Reading }
 import ./profile { Profile, Step }
 import ./shipment { Spent }
 import ./spans { Span }
@@ -25,10 +25,10 @@ fn Log.points(self) -> List<(Int, Int)> {
 
 fn Log.logger(self) -> Logger {
   readings = @points().map(((stamp, zone)) => Reading { stamp, temperature: samples[zone] })
-  Logger { name: "a", clock_error: @error, max_interval, intervals: intervals_between(readings) }
+  Logger("a", @error, max_interval, readings, Range { low: 2, high: 8 })
 }
 
-// What a log says at one stamp. Outside the log, there are no zones.
+// What a log says at one stamp. By default, there are no zones.
 data View { is_covered: Bool = false, low: Int = 9, high: Int = 0 }
 
 fn View.has(self, zone: Int) -> Bool { @low <= zone <= @high }
@@ -42,7 +42,8 @@ fn Log.view(self, stamp: Int) -> View {
     }
   }
 
-  View {}
+  (_, zone) = if stamp < @start { points[0] } else { points[points.size - 1] }
+  if zone == 1 { View {} } else { View { low: min(zone, 1), high: max(zone, 1) } }
 }
 
 // Returns what the log says at each second of the trip, for every clock.

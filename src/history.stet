@@ -70,8 +70,9 @@ fn excursions(shipment: Shipment, band: Band) -> List<Event> {
       == (shipment.trip.has(second) and shipment.may_show(second, band.range))
   }
 
-  sightings = shipment.loggers.map(logger => (logger.name, logger.might_show(band.range)))
-  shipment.excursions(band.range).within(shipment.trip).spans.map(span => {
+  sightings =
+    shipment.loggers.map(logger => (logger.name, logger.might_show(band.range, shipment.trip)))
+  shipment.excursions(band.range).spans.map(span => {
     witnesses = names_during(sightings, span).join(", ")
     Event { span, band, description: "{shipment.profile.name_of(band)}: {witnesses}" }
   })

@@ -1,9 +1,9 @@
-import ./logger { Logger, Reading, intervals_between }
-import ./profile { Celsius, Profile }
+import ./logger { Logger, Reading }
+import ./profile { Celsius, Profile, Range }
 
 fn logger(name: Str, log: [(Int, Celsius)]) -> Logger {
   readings = log.map(((stamp, temperature)) => Reading { stamp, temperature })
-  Logger { name, clock_error: 2, max_interval: 60, intervals: intervals_between(readings) }
+  Logger(name, 2, 60, readings, Range { low: 2, high: 8 })
 }
 
 fn listed(loggers: [Logger]) -> List<Text> {

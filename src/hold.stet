@@ -75,7 +75,9 @@ proof fn exact_clocks_charge_as_stamped(shipment: Shipment, exact: Shipment, ban
   require every i, logger in exact.loggers {
     logger.clock_error == 0
       and logger.max_interval == shipment.loggers[i].max_interval
+      and logger.first == shipment.loggers[i].first
       and logger.intervals == shipment.loggers[i].intervals
+      and logger.last == shipment.loggers[i].last
   }
 
   claim every second: Int {

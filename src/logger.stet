@@ -15,11 +15,46 @@ pub spec fn is_log(readings: [Reading]) -> Bool {
 // From one reading to the next, the temperature may be anywhere between the two.
 pub data Interval { stamps: Span, temperatures: Range }
 
+// A log's first or last reading. If that's out of range, nothing shows where the excursion began or
+// ended. So all the time beyond it is a silence, with the temperatures in `beyond`.
+pub data End { stamp: Int, beyond: Range? }
+
+// Beyond a reading that's out of range lies just what's between it and the allowed range.
+pub spec fn End.is_at(self, reading: Reading, allowed: Range) -> Bool {
+  temperature = reading.temperature
+  @stamp == reading.stamp
+    and if @beyond is some(Range { low, high }) {
+      (low == allowed.high and allowed.high < temperature and high == temperature)
+        or (low == temperature and temperature < allowed.low and high == allowed.low)
+    } else {
+      allowed.has(temperature)
+    }
+}
+
+fn End.new(reading: Reading, allowed: Range) -> End {
+  claim result.is_at(reading, allowed)
+
+  Reading { stamp, temperature } = reading
+  if temperature > allowed.high {
+    End { stamp, beyond: Range { low: allowed.high, high: temperature } }
+  } else if temperature < allowed.low {
+    End { stamp, beyond: Range { low: temperature, high: allowed.low } }
+  } else {
+    End { stamp, beyond: none }
+  }
+}
+
+fn End.carries_on(self, range: Range) -> Bool {
+  @beyond is some(temperatures) and temperatures.meets(range)
+}
+
 pub data Logger {
   name: Text,
   clock_error: Size,   // in seconds, either way
   max_interval: Size,  // A longer interval is a silence, in which the logger vouches for nothing.
+  first: End,
   intervals: List<Interval>,
+  last: End,
 }
 
 // The interval runs from one reading to the other, and has just the temperatures between theirs.
@@ -31,12 +66,38 @@ pub spec fn Interval.joins(self, first: Reading, next: Reading) -> Bool {
 }
 
 // No reading is lost or moved, and nothing is added to them.
-pub spec fn are_between(intervals: [Interval], readings: [Reading]) -> Bool {
+spec fn are_between(intervals: [Interval], readings: [Reading]) -> Bool {
   intervals.size == readings.size - 1
     and every i, interval in intervals { interval.joins(readings[i], readings[i + 1]) }
 }
 
-pub fn intervals_between(readings: [Reading]) -> List<Interval> {
+pub spec fn Logger.has_log(self, readings: [Reading], allowed: Range) -> Bool {
+  are_between(@intervals, readings)
+    and @first.is_at(readings[0], allowed)
+    and @last.is_at(readings[readings.size - 1], allowed)
+}
+
+pub fn Logger.new(
+  name: Str,
+  clock_error: Size,
+  max_interval: Size,
+  readings: [Reading],
+  allowed: Range,
+) -> Logger {
+  require readings.size >= 2
+  claim result.has_log(readings, allowed)
+
+  Logger {
+    name,
+    clock_error,
+    max_interval,
+    first: End(readings[0], allowed),
+    intervals: intervals_between(readings),
+    last: End(readings[readings.size - 1], allowed),
+  }
+}
+
+fn intervals_between(readings: [Reading]) -> List<Interval> {
   require readings.size >= 2
   claim are_between(result, readings)
 
@@ -55,9 +116,11 @@ pub fn intervals_between(readings: [Reading]) -> List<Interval> {
 // At this stamp, the log allows a temperature in `range`. A silence counts here, since a logger
 // that falls silent during an excursion hasn't shown that it ended.
 pub spec fn Logger.shows(self, stamp: Int, range: Range) -> Bool {
-  any interval in @intervals {
-    interval.stamps.has(stamp) and interval.temperatures.meets(range)
-  }
+  (stamp < @first.stamp and @first.carries_on(range))
+    or (stamp >= @last.stamp and @last.carries_on(range))
+    or any interval in @intervals {
+      interval.stamps.has(stamp) and interval.temperatures.meets(range)
+    }
 }
 
 pub spec fn Logger.covers(self, stamp: Int) -> Bool {
@@ -87,11 +150,27 @@ pub spec fn Logger.must_rule_out(self, second: Int, range: Range) -> Bool {
   every stamp in second - @clock_error..=second + @clock_error { @rules_out(stamp, range) }
 }
 
-// Returns the seconds at which some clock error has the log show `range`.
-pub fn Logger.might_show(self, range: Range) -> TimeSet {
-  claim every second: Int { result.has(second) == @may_show(second, range) }
+// Returns the stamps that the clock could show at some second of the trip.
+pub fn Logger.stamps_during(self, trip: Span) -> Span {
+  Span { start: trip.start - @clock_error, end: trip.end + @clock_error }
+}
 
-  @stamps_where(interval => interval.temperatures.meets(range)).widened(@clock_error)
+// Returns the seconds of the trip at which some clock error has the log show `range`.
+pub fn Logger.might_show(self, range: Range, trip: Span) -> TimeSet {
+  claim every second: Int {
+    result.has(second) == (trip.has(second) and @may_show(second, range))
+  }
+
+  @stamps_showing(range, @stamps_during(trip)).widened(@clock_error).within(trip)
+}
+
+fn Logger.stamps_showing(self, range: Range, window: Span) -> TimeSet {
+  claim every stamp in window.start..window.end { result.has(stamp) == @shows(stamp, range) }
+
+  var beyond = List<Span>()
+  if @first.carries_on(range) { beyond.push(Span { start: window.start, end: @first.stamp }) }
+  if @last.carries_on(range) { beyond.push(Span { start: @last.stamp, end: window.end }) }
+  @stamps_where(interval => interval.temperatures.meets(range)).union(TimeSet.of(beyond))
 }
 
 // Returns the seconds that the logger covers whatever its clock error.

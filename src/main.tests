@@ -339,6 +339,16 @@ test "a log that ends cold at departure is charged for the whole trip" with scen
   })
 }
 
+test "a log's name can't add a line of its own to the report" with scenarios {
+  with_tool(() => {
+    write_file("s.json", one_hour.replace("a.csv", `a\u000bRELEASE`))
+    write_file("a\u{b}RELEASE", log(["08:00 5", "08:20 50"]))
+    write_file("b.csv", steady)
+    report = run_command("s.json a\u{b}RELEASE b.csv").stdout
+    expect report.contains("\na\u{fffd}RELEASE ends out of range") and not report.has('\u{b}')
+  })
+}
+
 // Writes the files that this seed draws, and runs the command on them.
 fn checked_against_the_model(seed: u64) -> Text {
   var rng = random.new(seed)

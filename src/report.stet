@@ -21,7 +21,7 @@ pub fn write(shipment: Shipment, assessment: Assessment) -> Text {
   }
 
   sections.push(history_table(shipment))
-  sections.push(logger_table(shipment))
+  sections.push(logger_table(shipment) + open_ends(shipment))
   sections.join("\n")
 }
 
@@ -124,14 +124,31 @@ fn logger_table(shipment: Shipment) -> Text {
   for logger in shipment.loggers {
     rows.push([
       logger.name,
-      time_text(logger.intervals[0].stamps.start),
-      time_text(logger.intervals[logger.intervals.size - 1].stamps.end),
+      time_text(logger.first.stamp),
+      time_text(logger.last.stamp),
       length_text(logger.clock_error),
       length_text(logger.max_interval),
     ])
   }
 
   unicode.format_table(rows, [:left, :left, :left, :right, :right])
+}
+
+fn open_ends(shipment: Shipment) -> Text {
+  var text = ""
+  for logger in shipment.loggers {
+    name = printf.replace_control_chars(logger.name)
+    during = logger.stamps_during(shipment.trip)
+    if logger.first.beyond is not none and during.start < logger.first.stamp {
+      text += "{name} begins out of range, so its excursion may have begun at departure.\n"
+    }
+
+    if logger.last.beyond is not none and logger.last.stamp < during.end {
+      text += "{name} ends out of range, so its excursion may have lasted until arrival.\n"
+    }
+  }
+
+  text
 }
 
 fn time_text(second: Int) -> Text { Instant { second }.text() }

@@ -1,7 +1,7 @@
 // Joins a shipment's logs into one history, charges it to the budgets and gives the verdict.
 part guarantees, extremes
 
-import ./logger { Logger, Reading, are_between, is_log }
+import ./logger { Logger, Reading, is_log }
 import ./profile { Band, Celsius, Profile, Range, coldest }
 import ./spans { Span, TimeSet }
 
@@ -65,16 +65,19 @@ pub fn Shipment.gaps(self) -> TimeSet {
   TimeSet.union_of(@loggers.map(logger => logger.surely_covers())).complement(@trip)
 }
 
-// Returns the seconds at which some logger might show `range`, even outside the trip.
+// Returns the seconds of the trip at which some logger might show `range`.
 pub fn Shipment.excursions(self, range: Range) -> TimeSet {
-  claim every second: Int { result.has(second) == @may_show(second, range) }
+  claim every second: Int {
+    result.has(second) == (@trip.has(second) and @may_show(second, range))
+  }
 
-  TimeSet.union_of(@loggers.map(logger => logger.might_show(range)))
+  TimeSet.union_of(@loggers.map(logger => logger.might_show(range, @trip)))
 }
 
 fn Shipment.excursions_in_any(self, bands: [Band]) -> TimeSet {
   claim every second: Int {
-    result.has(second) == any band in bands { @may_show(second, band.range) }
+    result.has(second)
+      == (@trip.has(second) and any band in bands { @may_show(second, band.range) })
   }
 
   TimeSet.union_of(bands.map(band => @excursions(band.range)))

@@ -1,4 +1,4 @@
-import ./logger { Reading, intervals_between }
+import ./logger { Reading }
 import ./profile { Celsius, Step }
 
 // Reads every 10 seconds, from `start`.
@@ -8,7 +8,7 @@ fn logger(start: Int, clock_error: Size, temperatures: [Celsius]) -> Logger {
     temperature: temperatures[i],
   })
 
-  Logger { name: "a", clock_error, max_interval: 10, intervals: intervals_between(readings) }
+  Logger("a", clock_error, 10, readings, Range { low: 2, high: 8 })
 }
 
 // The bands are below 2, from 8 to 15 and above 15, and all have the same budget.
@@ -71,13 +71,14 @@ test "when loggers show different bands, either may pay, and the total counts th
   expect assessment.total == Spent { least: 10, most: 10 }
 }
 
-// These two are open questions in NOTES.md.
-test "an excursion ends with its log, if another logger covers the rest" {
+test "an excursion outlasts its log, though another logger covers the rest" {
   steady = logger(0, 0, [5, 5, 5, 5, 5, 5])
-  expect assessed(50, 99, [steady, logger(0, 0, [5, 12])]).bounds() == [(0, 0), (0, 10), (0, 0)]
+  expect assessed(50, 99, [steady, logger(0, 0, [5, 12])]).bounds() == [(0, 0), (0, 50), (0, 0)]
+  expect assessed(50, 99, [steady, logger(20, 0, [20, 5])]).bounds() == [(0, 0), (0, 30), (0, 30)]
+  expect assessed(50, 99, [steady, logger(0, 0, [12, 5])]).bounds() == [(0, 0), (0, 10), (0, 0)]
 }
 
-test "a log that shares no time with the trip is charged nothing, even if it touches an end" {
+test "a hot log that shares no time with the trip is charged for all of it" {
   outside = logger(each(-99, -10, 10, 99), 0, [50, 50])
-  expect assessed(10, 0, [logger(0, 0, [5, 5]), outside]).is_released()
+  expect assessed(10, 0, [logger(0, 0, [5, 5]), outside]).bounds() == [(0, 0), (0, 10), (0, 10)]
 }

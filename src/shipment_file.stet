@@ -1,7 +1,7 @@
 // Reads the reviewer's description of a shipment, and pairs its loggers with their files.
 import json { Json }
-import ./logger { Logger, Reading, are_between, intervals_between }
-import ./profile { Celsius, Profile, Step }
+import ./logger { Logger, Reading }
+import ./profile { Celsius, Profile, Range, Step }
 import ./shipment { Shipment }
 import ./spans { Span }
 import ./times { Instant, Length }
@@ -46,25 +46,28 @@ pub DescriptionError is Shown {
 }
 
 // The logger has this log's readings, and the bounds that are listed under the log's name.
-spec fn is_made_from(logger: Logger, log: Log, entries: [LoggerEntry]) -> Bool {
-  logger.name == log.file
-    and are_between(logger.intervals, log.readings)
-    and every entry in entries {
-      if entry.file == log.file {
-        logger.clock_error == entry.clock_error.seconds
-          and logger.max_interval == entry.max_interval.seconds
-      }
+spec fn is_made_from(logger: Logger, log: Log, entries: [LoggerEntry], allowed: Range) -> Bool {
+  logger.name == log.file and logger.has_log(log.readings, allowed) and every entry in entries {
+    if entry.file == log.file {
+      logger.clock_error == entry.clock_error.seconds
+        and logger.max_interval == entry.max_interval.seconds
     }
+  }
 }
 
 // Each log is a logger, and there are no others.
-spec fn are_made_from(loggers: [Logger], logs: [Log], entries: [LoggerEntry]) -> Bool {
+spec fn are_made_from(
+  loggers: [Logger],
+  logs: [Log],
+  entries: [LoggerEntry],
+  allowed: Range,
+) -> Bool {
   loggers.size == logs.size
     and every log in logs {
-      any logger in loggers { is_made_from(logger, log, entries) }
+      any logger in loggers { is_made_from(logger, log, entries, allowed) }
     }
     and every logger in loggers {
-      any log in logs { is_made_from(logger, log, entries) }
+      any log in logs { is_made_from(logger, log, entries, allowed) }
     }
 }
 
@@ -90,7 +93,7 @@ spec fn describes(description: Description, logs: [Log], shipment: Shipment) -> 
       description.allowed.low, description.allowed.high, colder, warmer,
     )
     and match_up(description.loggers, logs)
-    and are_made_from(shipment.loggers, logs, description.loggers)
+    and are_made_from(shipment.loggers, logs, description.loggers, shipment.profile.allowed)
 }
 
 pub fn parse(text: Str, logs: [Log]) -> Shipment {
@@ -110,17 +113,13 @@ pub fn parse(text: Str, logs: [Log]) -> Shipment {
     description.colder.map(band => Step { edge: band.down_to, budget: band.budget.seconds }),
     description.warmer.map(band => Step { edge: band.up_to, budget: band.budget.seconds }),
   )
-  Shipment {
-    name: description.shipment,
-    trip,
-    profile,
-    loggers: pair_up(description.loggers, logs),
-  }
+  loggers = pair_up(description.loggers, logs, profile.allowed)
+  Shipment { name: description.shipment, trip, profile, loggers }
 }
 
-fn pair_up(entries: [LoggerEntry], logs: [Log]) -> List<Logger> {
+fn pair_up(entries: [LoggerEntry], logs: [Log], allowed: Range) -> List<Logger> {
   claim succeeds == match_up(entries, logs)
-  claim if succeeds { are_made_from(result, logs, entries) }
+  claim if succeeds { are_made_from(result, logs, entries, allowed) }
 
   for entry in entries {
     file = entry.file
@@ -133,12 +132,7 @@ fn pair_up(entries: [LoggerEntry], logs: [Log]) -> List<Logger> {
   loggers = logs.map(log => {
     entry = entries.first_where(entry => entry.file == log.file)
       else fail DescriptionError.not_listed(log.file)
-    Logger {
-      name: log.file,
-      clock_error: entry.clock_error.seconds,
-      max_interval: entry.max_interval.seconds,
-      intervals: intervals_between(log.readings),
-    }
+    Logger(log.file, entry.clock_error.seconds, entry.max_interval.seconds, log.readings, allowed)
   })
 
   prove every i, a in entries {
@@ -147,6 +141,6 @@ fn pair_up(entries: [LoggerEntry], logs: [Log]) -> List<Logger> {
     }
   }
 
-  prove every i, log in logs { is_made_from(loggers[i], log, entries) }
-  loggers.sorted_by(logger => (logger.intervals[0].stamps.start, logger.name[..]))
+  prove every i, log in logs { is_made_from(loggers[i], log, entries, allowed) }
+  loggers.sorted_by(logger => (logger.first.stamp, logger.name[..]))
 }
