@@ -349,6 +349,36 @@ test "a log's name can't add a line of its own to the report" with scenarios {
   })
 }
 
+fn outside_the_trip(file: Str) -> CommandResult {
+  no_verdict("s.json: {file} lies outside the trip, whatever its clock error")
+}
+
+test "yesterday's log gets no verdict, though another covers the trip" with scenarios {
+  with_tool(() => {
+    expect run_on(with_clock_errors("5m"), steady.replace("01-04", "01-03"))
+      == outside_the_trip("a.csv")
+  })
+}
+
+test "a log that can only touch an end of the trip gets no verdict" with scenarios {
+  (clock_error, first, last) = each(
+    ("0s", "07:40 50", "08:00 50"),
+    ("0s", "09:00 5", "09:20 5"),
+    ("5m", "07:40 5", "07:55 5"),
+    ("5m", "09:05 5", "09:20 5"),
+  )
+  with_tool(() => {
+    expect run_on(with_clock_errors(clock_error), log([first, last])) == outside_the_trip("a.csv")
+  })
+}
+
+test "a log that clock error could bring one second into the trip is accepted" with scenarios {
+  readings = each(["07:40 5", "07:55 5"], ["09:05 5", "09:20 5"])
+  with_tool(() => {
+    expect run_on(with_clock_errors("5m1s"), log(readings)).exit_code == 0
+  })
+}
+
 // Writes the files that this seed draws, and runs the command on them.
 fn checked_against_the_model(seed: u64) -> Text {
   var rng = random.new(seed)
