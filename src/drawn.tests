@@ -44,7 +44,23 @@ pub fn draw(edit rng: random.Rng) -> Drawn {
     logs.push(draw_log(edit rng, names[leg], from, to, between(edit rng, low, high), unusual))
   }
 
+  if rng.below(8) == 0 {
+    move_away(edit rng, edit logs[rng.below(logs.size)], arrival)
+  }
+
   Drawn { tick: one_of(edit rng, [1, 60, 1801]), arrival, colder, warmer, logs }
+}
+
+// Moves the log to where it only just reaches the trip, only just misses it, or is far from it.
+fn move_away(edit rng: random.Rng, edit log: Log, arrival: Int) {
+  distance = log.clock_error + one_of(edit rng, [-1, 0, 1, 100])
+  shift = if rng.below(2) == 0 {
+    -distance - log.last().stamp
+  } else {
+    arrival + distance - log.first().stamp
+  }
+
+  for edit point in log.points { point.stamp += shift }
 }
 
 fn draw_side(edit rng: random.Rng, start: Int, direction: Int) -> Side {

@@ -379,7 +379,7 @@ test "a log that clock error could bring one second into the trip is accepted" w
   })
 }
 
-// Writes the files that this seed draws, and runs the command on them.
+// Writes the files that this seed draws, runs the command on them, and returns what it printed.
 fn checked_against_the_model(seed: u64) -> Text {
   var rng = random.new(seed)
   shipment = model.draw_with_budgets(edit rng)
@@ -393,10 +393,15 @@ fn checked_against_the_model(seed: u64) -> Text {
   outcome = run_command("s.json {paths.join(" ")}")
   lines = outcome.stdout.lines().filter(line => not line.is_empty())
   expected = model.outcome(shipment)
-  expect outcome.stderr == ""
+  if expected.complaints.is_empty() {
+    expect outcome.stderr == ""
+  } else {
+    expect expected.complaints.map(reason => no_verdict("s.json: {reason}")).has(outcome)
+  }
+
   expect lines.map(line => line.words().list().join(" ")) == expected.lines
   expect outcome.exit_code == expected.exit_code
-  outcome.stdout
+  outcome.stdout + outcome.stderr
 }
 
 test "from the text of drawn files to the report, the command agrees with the model" (seed: u64)
@@ -420,6 +425,7 @@ test "the drawn shipments reach every kind of verdict, standing and event" with 
       "The whole trip",
       "begins out of range",
       "ends out of range",
+      "outside the trip",
     ] {
       expect (words, reports.any(report => report.contains(words))) == (words, true)
     }

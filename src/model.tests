@@ -249,10 +249,24 @@ fn Drawn.logger_lines(self) -> List<Text> {
   lines
 }
 
-// The lines of the report have single spaces between their columns.
-pub data Outcome { exit_code: Int, lines: List<Text> }
+fn Drawn.complaint(self, log: Log) -> Text? {
+  for time in 0..@arrival {
+    for stamp in time - log.clock_error..=time + log.clock_error {
+      if log.first().stamp <= stamp < log.last().stamp { return none }
+    }
+  }
+
+  "{log.name} lies outside the trip, whatever its clock error"
+}
+
+// The lines of the report have single spaces between their columns. If there's no verdict, there's
+// a complaint for each log that's at fault, and the command gives one of them.
+pub data Outcome { exit_code: Int, lines: List<Text> = [], complaints: List<Text> = [] }
 
 pub fn outcome(shipment: Drawn) -> Outcome {
+  complaints = shipment.logs.filter_map(log => shipment.complaint(log))
+  if not complaints.is_empty() { return Outcome { exit_code: 2, complaints } }
+
   possible = shipment.possible()
   is_held = shipment.bands().any(zone => most(possible, zone) > shipment.budget(zone))
   var lines: List<Text> = [

@@ -82,6 +82,24 @@ spec fn match_up(entries: [LoggerEntry], logs: [Log]) -> Bool {
     }
 }
 
+// Some clock error has the log take a reading after departure, and some has it take one before
+// arrival.
+spec fn may_be_from(trip: Span, log: Log, entry: LoggerEntry) -> Bool {
+  error = entry.clock_error.seconds
+  is_late_enough = any reading in log.readings { reading.stamp + error > trip.start }
+  is_early_enough = any reading in log.readings { reading.stamp - error < trip.end }
+  is_late_enough and is_early_enough
+}
+
+// No log is known to be the wrong one.
+spec fn are_as_listed(logs: [Log], entries: [LoggerEntry], trip: Span) -> Bool {
+  every log in logs {
+    every entry in entries {
+      if entry.file == log.file { may_be_from(trip, log, entry) }
+    }
+  }
+}
+
 spec fn describes(description: Description, logs: [Log], shipment: Shipment) -> Bool {
   colder = description.colder.map(band => Step { edge: band.down_to, budget: band.budget.seconds })
   warmer = description.warmer.map(band => Step { edge: band.up_to, budget: band.budget.seconds })
@@ -93,6 +111,7 @@ spec fn describes(description: Description, logs: [Log], shipment: Shipment) -> 
       description.allowed.low, description.allowed.high, colder, warmer,
     )
     and match_up(description.loggers, logs)
+    and are_as_listed(logs, description.loggers, shipment.trip)
     and are_made_from(shipment.loggers, logs, description.loggers, shipment.profile.allowed)
 }
 
