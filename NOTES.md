@@ -1,7 +1,6 @@
 # Notes
 
 ## Open questions about the spec
-- **Should a log that shares no time with the trip be refused?** We accept it and charge nothing, even if its last reading is out of range exactly at departure, or its first at arrival. So another day's file under the right name goes unnoticed if other loggers cover the trip.
 - **Should the shipment file give each log's number of readings?** It doesn't, so a log that's cut at the end of a line passes for a shorter one. If another logger covers the lost time, an excursion in it goes unseen.
 - **Should a log's unknown columns be refused?** We ignore them, so that exports can be read as they are. That also ignores a second probe under `celsius2`, and the 9 of `8,9` if it lands in a named column.
 
@@ -13,6 +12,7 @@
 5. What was really spent is never below the least or above the most that's reported.
 6. A shipment is held only when the worst case really is over a budget.
 7. A file that is missing, visibly damaged or ambiguous gets no verdict.
+8. A log that can't be from this trip gets no verdict.
 
 ## Other rules that a user would notice
 - A clock may drift: it may be off by a different amount at each moment, within its bound. So each excursion may be longer than logged by twice the bound.

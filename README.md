@@ -47,7 +47,7 @@ The shipment file is JSON, like [example/shipment.json](example/shipment.json).
 | `colder`, `warmer` | The bands, in order outward from the allowed range. Each has a `budget`, and reaches `down_to` or `up_to` a temperature, which it includes. The last may leave that out, and then has no end. Anything beyond the bands has a budget of zero. |
 | `loggers` | For each log: its `file` name, without the folder; its `clock_error`, the most its clock may be off either way; and its `max_interval`, the longest wait between two readings that still counts as covered. |
 
-Each log is a CSV file with the columns `time` and `celsius`, like [example/truck.csv](example/truck.csv). The logs on the command line have to be exactly those in `loggers`, so that none is forgotten.
+Each log is a CSV file with the columns `time` and `celsius`, like [example/truck.csv](example/truck.csv). The logs on the command line have to be exactly those in `loggers`, so that none is forgotten. A log is refused as outside the trip if its last stamp plus its clock error is at or before departure, or its first stamp minus its clock error is at or after arrival.
 
 Times have a zone, as in `2027-01-04T08:00:00Z` or `2027-01-04 09:00:00+01:00`. Lengths of time look like `90s`, `1h30m` or `7d`. Both are in whole seconds. Temperatures have up to four decimal places.
 
@@ -89,6 +89,7 @@ The proofs are about runs that finish, and count time in whole seconds. A histor
 
 - The trip and the allowed range are as given. Each band has the edges and the budget that were given for it, and what lies beyond has a budget of zero. Every temperature is either allowed or in exactly one band.
 - The logs are exactly those that are listed, and each has the clock error and the longest interval that are listed under its name.
+- Each log has a reading that its clock error could put after departure, and one that it could put before arrival.
 - A log that's accepted has at least two readings, in rising order, and ends with a line break. Its intervals run from each reading to the next, and hold just the temperatures between the two. Beyond an end, it shows just those between that reading and the allowed range, or none if the reading is allowed.
 
 **The report agrees with the verdict** ([src/main.stet](src/main.stet), [src/hold.stet](src/hold.stet), [src/history.stet](src/history.stet)).

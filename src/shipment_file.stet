@@ -32,6 +32,7 @@ pub type DescriptionError =
   | given_twice(file: Text)
   | not_given(file: Text)
   | not_listed(file: Text)
+  | outside_the_trip(file: Text)
 
 pub DescriptionError is Shown {
   fn text(self) -> Text {
@@ -41,6 +42,7 @@ pub DescriptionError is Shown {
       :given_twice(file) => "two of the logs are named {file}"
       :not_given(file) => "{file} is listed in \"loggers\", but that log wasn't given"
       :not_listed(file) => "the log {file} was given, but isn't listed in \"loggers\""
+      :outside_the_trip(file) => "{file} lies outside the trip, whatever its clock error"
     }
   }
 }
@@ -133,7 +135,29 @@ pub fn parse(text: Str, logs: [Log]) -> Shipment {
     description.warmer.map(band => Step { edge: band.up_to, budget: band.budget.seconds }),
   )
   loggers = pair_up(description.loggers, logs, profile.allowed)
+  check_logs(logs, description.loggers, trip)
   Shipment { name: description.shipment, trip, profile, loggers }
+}
+
+fn check_logs(logs: [Log], entries: [LoggerEntry], trip: Span) {
+  claim if succeeds { are_as_listed(logs, entries, trip) }
+
+  for log in logs {
+    for entry in entries {
+      if entry.file == log.file { check_log(log, entry, trip) }
+    }
+  }
+}
+
+fn check_log(log: Log, entry: LoggerEntry, trip: Span) {
+  require log.readings.size >= 2
+  claim if succeeds { may_be_from(trip, log, entry) }
+
+  (first, last) = (log.readings[0], log.readings[log.readings.size - 1])
+  error = entry.clock_error.seconds
+  if last.stamp + error <= trip.start or first.stamp - error >= trip.end {
+    fail DescriptionError.outside_the_trip(log.file)
+  }
 }
 
 fn pair_up(entries: [LoggerEntry], logs: [Log], allowed: Range) -> List<Logger> {
