@@ -379,6 +379,50 @@ test "a log that clock error could bring one second into the trip is accepted" w
   })
 }
 
+fn with_readings(a: Str, b: Str = "3") -> Text {
+  one_hour
+    .replace(`"a.csv",`, "\"a.csv\", \"readings\": {a},")
+    .replace(`"b.csv",`, "\"b.csv\", \"readings\": {b},")
+}
+
+test "a log that lost its last readings gets no verdict, if their number is listed" with scenarios {
+  with_tool(() => {
+    shipment = one_hour.replace(`"a.csv",`, `"a.csv", "readings": 5,`)
+    expect run_on(shipment, log(["08:00 5", "08:15 5"]))
+      == no_verdict(`s.json: a.csv is listed with 5 readings, but has 2`)
+  })
+}
+
+test "readings outside the trip count toward the listed number" with scenarios {
+  with_tool(() => {
+    a = log(["07:30 21", "07:50 5", "08:20 5"])
+    b = log(["08:00 5", "08:30 5", "08:50 5", "09:00 12"])
+    expect run_on(with_readings("2", "4"), a, b)
+      == no_verdict(`s.json: a.csv is listed with 2 readings, but has 3`)
+    expect run_on(with_readings("3", "4"), a, b) == CommandResult {
+      stdout: """
+        RELEASE: T
+        Trip: 2027-01-04T08:00:00Z to 2027-01-04T09:00:00Z (1h)
+        Allowed: 2 to 8 °C
+
+        Band                 Budget  Least  Most  Standing
+        below 2 °C               0s     0s    0s  nothing spent
+        above 8 up to 15 °C      2h     0s   10m  at least 1h 50m left
+        above 15 °C             15m     0s    0s  nothing spent
+        Total out of range              0s   10m
+
+        Earliest start        Latest end            Up to  What may have happened
+        2027-01-04T08:50:00Z  2027-01-04T09:00:00Z    10m  above 8 up to 15 °C: b.csv
+
+        Logger  First reading         Last reading          Clock error  Max interval
+        a.csv   2027-01-04T07:30:00Z  2027-01-04T08:20:00Z           0s           30m
+        b.csv   2027-01-04T08:00:00Z  2027-01-04T09:00:00Z           0s           30m
+
+        """,
+    }
+  })
+}
+
 // Writes the files that this seed draws, runs the command on them, and returns what it printed.
 fn checked_against_the_model(seed: u64) -> Text {
   var rng = random.new(seed)
