@@ -3,7 +3,14 @@ import random
 
 // A temperature is in ten-thousandths of a degree. A time is a number of ticks after departure.
 pub data Point { stamp: Int, temperature: Int }
-pub data Log { name: Text, clock_error: Int, max_interval: Int, points: List<Point> }
+
+pub data Log {
+  name: Text,
+  clock_error: Int,
+  max_interval: Int,
+  points: List<Point>,
+  listed_size: Int?,
+}
 
 pub fn Log.first(self) -> Point { @points[0] }
 
@@ -98,7 +105,14 @@ fn draw_log(
     }
   }
 
-  Log { name, clock_error, max_interval, points }
+  listed_size: Int? = match rng.below(40) {
+    0 => points.size + between(edit rng, 1, 3)
+    1 => max(points.size - 1, 2)
+    2..=20 => points.size
+    else => none
+  }
+
+  Log { name, clock_error, max_interval, points, listed_size }
 }
 
 pub fn degrees(temperature: Int) -> Text {
@@ -154,11 +168,16 @@ fn Drawn.bands_text(self, side: Side, field: Str) -> Text {
   bands.join(", ")
 }
 
-pub fn Drawn.shipment_text(self, edit rng: random.Rng) -> Text {
-  var loggers = @logs.map(log => """
+fn Drawn.logger_text(self, log: Log) -> Text {
+  readings = if log.listed_size is some(size) { ", \"readings\": {size}" } else { "" }
+  """
     \{"file": "{log.name}", "clock_error": "{@length(log.clock_error)}",
-     "max_interval": "{log.max_interval * @tick}s"}
-    """)
+     "max_interval": "{log.max_interval * @tick}s"{readings}}
+    """
+}
+
+pub fn Drawn.shipment_text(self, edit rng: random.Rng) -> Text {
+  var loggers = @logs.map(log => @logger_text(log))
   rng.shuffle(edit loggers)
   """
     \{"shipment": "drawn",

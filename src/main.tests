@@ -165,7 +165,7 @@ test "asking for help isn't taken for a release" with scenarios {
   })
 }
 
-// A log that's cut at the end of a line is just a shorter log.
+// Unless its number of readings is listed, a log that's cut at the end of a line is just shorter.
 test "a file that's cut short or zeroed from any byte, or has a bad byte there, gets no verdict"
     with scenarios {
   with_tool(() => {
@@ -393,6 +393,22 @@ test "a log that lost its last readings gets no verdict, if their number is list
   })
 }
 
+test "a log with a listed number of readings can lose no run of its lines unseen" with scenarios {
+  lines = log(["07:50 5", "08:15 5", "08:30 50", "08:45 50", "09:00 5"]).lines()
+  with_tool(() => {
+    for from in 1..lines.size {
+      for to in from + 1..=lines.size {
+        left = lines[..from] + lines[to..]
+        outcome = run_on(with_readings("5"), left.join("\n") + "\n")
+        expect (outcome.exit_code, outcome.stdout) == (2, "")
+        expect outcome.stderr.ends_with(
+          "a.csv is listed with 5 readings, but has {left.size - 1}\n"
+        )
+      }
+    }
+  })
+}
+
 test "readings outside the trip count toward the listed number" with scenarios {
   with_tool(() => {
     a = log(["07:30 21", "07:50 5", "08:20 5"])
@@ -470,6 +486,7 @@ test "the drawn shipments reach every kind of verdict, standing and event" with 
       "begins out of range",
       "ends out of range",
       "outside the trip",
+      "readings, but has",
     ] {
       expect (words, reports.any(report => report.contains(words))) == (words, true)
     }

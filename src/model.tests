@@ -250,6 +250,10 @@ fn Drawn.logger_lines(self) -> List<Text> {
 }
 
 fn Drawn.complaint(self, log: Log) -> Text? {
+  if log.listed_size is some(size) and size != log.points.size {
+    return "{log.name} is listed with {size} readings, but has {log.points.size}"
+  }
+
   for time in 0..@arrival {
     for stamp in time - log.clock_error..=time + log.clock_error {
       if log.first().stamp <= stamp < log.last().stamp { return none }

@@ -20,8 +20,12 @@ data Allowed is Json { low: Celsius, high: Celsius }
 data ColderBand is Json { down_to: Celsius?, budget: Length }
 data WarmerBand is Json { up_to: Celsius?, budget: Length }
 
-// These have no defaults, since any default would trust a logger on the reviewer's behalf.
-data LoggerEntry is Json { file: Text, clock_error: Length, max_interval: Length }
+type ReadingCount = Int where it >= 2
+
+// The bounds have no defaults, since any default would trust a logger on the reviewer's behalf.
+data LoggerEntry { file: Text, clock_error: Length, max_interval: Length, readings: ReadingCount? }
+
+LoggerEntry is Json { null_is_none = false }
 
 // `file` is a name without its folder.
 pub data Log { file: Text, readings: List<Reading> }
@@ -93,11 +97,15 @@ spec fn may_be_from(trip: Span, log: Log, entry: LoggerEntry) -> Bool {
   is_late_enough and is_early_enough
 }
 
-// No log is known to be the wrong one.
+spec fn is_whole(log: Log, entry: LoggerEntry) -> Bool {
+  entry.readings is none or entry.readings == log.readings.size
+}
+
+// No log is known to be the wrong one, or to have lost or gained a reading.
 spec fn are_as_listed(logs: [Log], entries: [LoggerEntry], trip: Span) -> Bool {
   every log in logs {
     every entry in entries {
-      if entry.file == log.file { may_be_from(trip, log, entry) }
+      if entry.file == log.file { is_whole(log, entry) and may_be_from(trip, log, entry) }
     }
   }
 }

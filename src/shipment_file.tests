@@ -37,6 +37,12 @@ test "a trip that takes no time would spend nothing, so it's refused" {
   expect parse(text, logs(["a", "b"])) fails DescriptionError.no_trip
 }
 
+test "a number of readings that isn't a whole number of at least 2 is refused" {
+  value = each("1", "0", "-2", "2.5", "2.0", `"2"`, "null", "true", "[2]", "99999999999999999999")
+  text = sample.replace(`"b",`, "\"b\", \"readings\": {value},")
+  expect parse(text, logs(["a", "b"])) fails json.Error { path: "loggers[1].readings", .. }
+}
+
 test "a field that's misspelled, repeated, missing or negative is refused" {
   (good, bad) = each(
     (`"up_to"`, `"upto"`),
