@@ -1,7 +1,6 @@
 # Notes
 
 ## Open questions about the spec
-- **Should the shipment file give each log's number of readings?** It doesn't, so a log that's cut at the end of a line passes for a shorter one. If another logger covers the lost time, an excursion in it goes unseen.
 - **Should a log's unknown columns be refused?** We ignore them, so that exports can be read as they are. That also ignores a second probe under `celsius2`, and the 9 of `8,9` if it lands in a named column.
 
 ## Rules that must always hold
@@ -11,8 +10,8 @@
 4. An excursion that one logger saw is never excused by another logger, and no temperature outside the allowed range is free.
 5. What was really spent is never below the least or above the most that's reported.
 6. A shipment is held only when the worst case really is over a budget.
-7. A file that is missing, visibly damaged or ambiguous gets no verdict.
-8. A log that can't be from this trip gets no verdict.
+7. A file that is missing, visibly damaged or ambiguous gets no verdict. "Visibly" leaves out only damage that nothing in the input could show.
+8. A log that can't be from this trip, or has more or fewer readings than are listed for it, gets no verdict.
 
 ## Other rules that a user would notice
 - A clock may drift: it may be off by a different amount at each moment, within its bound. So each excursion may be longer than logged by twice the bound.
@@ -25,6 +24,7 @@
 - A log is refused if the column after `celsius` has no name and one of its cells is just digits, since a decimal comma may have split the temperature.
 - A column's name may be in any case, and a log is refused if two names differ only in case or in the spaces around them.
 - A log's other columns and blank lines are ignored. An unknown or repeated field in the shipment file is refused, and so is an arrival that isn't after the departure.
+- `readings` is written as an integer, so `null`, `"5"` and `5.0` are refused. A log with another number is refused with both numbers, even if it also lies outside the trip or has fewer than two.
 - A length of time is refused if it uses `ns`, or has a digit that could stand for less than a microsecond.
 - `max_interval` is compared with the stamps as written. A longer silence covers nothing, but an excursion at either end of it may have lasted all through it, even while another logger was in range.
 - Rule 4 holds even if the log begins or ends in the excursion. The time beyond that end is a silence of that logger, and a hold counts it under "Readings". Where some clock error puts any of it inside the trip, a line under the table of loggers says so, in that table's order, with a log's beginning before its end.

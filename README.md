@@ -45,7 +45,7 @@ The shipment file is JSON, like [example/shipment.json](example/shipment.json).
 | `departed`, `arrived` | The true start and end of the trip. All the time between has to be accounted for. |
 | `allowed` | `low` and `high` in °C. Both ends are allowed. |
 | `colder`, `warmer` | The bands, in order outward from the allowed range. Each has a `budget`, and reaches `down_to` or `up_to` a temperature, which it includes. The last may leave that out, and then has no end. Anything beyond the bands has a budget of zero. |
-| `loggers` | For each log: its `file` name, without the folder; its `clock_error`, the most its clock may be off either way; and its `max_interval`, the longest wait between two readings that still counts as covered. |
+| `loggers` | For each log: its `file` name, without the folder; its `clock_error`, the most its clock may be off either way; and its `max_interval`, the longest wait between two readings that still counts as covered. It may also give `readings`, a whole number of at least 2. The log is then refused unless it has just that many, counting those outside the trip. |
 
 Each log is a CSV file with the columns `time` and `celsius`, like [example/truck.csv](example/truck.csv). The logs on the command line have to be exactly those in `loggers`, so that none is forgotten. A log is refused as outside the trip if its last stamp plus its clock error is at or before departure, or its first stamp minus its clock error is at or after arrival.
 
@@ -63,6 +63,7 @@ Times have a zone, as in `2027-01-04T08:00:00Z` or `2027-01-04 09:00:00+01:00`. 
 ## Limits
 
 - **A warm handover is charged heavily.** A logger that's stopped on a warm dock is charged until arrival, and one that's started there is charged from departure, even if another logger was in range all that time.
+- **Without `readings`, a log that's cut at the end of a line can't be seen.** It passes for a shorter log, so an excursion in the lost part is missed if another logger covers that time.
 
 ## What's proved, and what's tested
 
@@ -89,7 +90,7 @@ The proofs are about runs that finish, and count time in whole seconds. A histor
 
 - The trip and the allowed range are as given. Each band has the edges and the budget that were given for it, and what lies beyond has a budget of zero. Every temperature is either allowed or in exactly one band.
 - The logs are exactly those that are listed, and each has the clock error and the longest interval that are listed under its name.
-- Each log has a reading that its clock error could put after departure, and one that it could put before arrival.
+- Each log has a reading that its clock error could put after departure, and one that it could put before arrival. If a number of readings is listed for it, it has that many.
 - A log that's accepted has at least two readings, in rising order, and ends with a line break. Its intervals run from each reading to the next, and hold just the temperatures between the two. Beyond an end, it shows just those between that reading and the allowed range, or none if the reading is allowed.
 
 **The report agrees with the verdict** ([src/main.stet](src/main.stet), [src/hold.stet](src/hold.stet), [src/history.stet](src/history.stet)).
@@ -104,7 +105,7 @@ The last two stop at the figures. Putting those into the report's tables is only
 
 - **From the text of the files to the whole report.** Drawn shipments, with up to four loggers and six bands, are run through the command and compared with a model that shares no code with it ([src/model.tests](src/model.tests)). This is what checks decoding JSON, CSV, times and temperatures, that no row is lost, that a log gets its own file's name, and that sound files are accepted. It also checks the report's words and figures, the history's order, the loggers that it names, whether a gap is called hidden, and the lines that say a log begins or ends out of range.
 - **That `fits` says what this page says.** That model checks it, and so does a test that tries every pair of clocks on tiny shipments.
-- **Which files are refused,** beyond the rules above. Samples are cut or damaged at every byte, and read from a failing disk. Damage that leaves a sound file can't be seen, such as a changed digit, a decimal comma that spills into a named column, or a log that's cut at the end of a line.
+- **Which files are refused,** beyond the rules above. Samples are cut or damaged at every byte, and read from a failing disk. Damage that leaves a sound file can't be seen, such as a changed digit, a decimal comma that spills into a named column, or a log with no `readings` that's cut at the end of a line.
 - **The built program,** on a million readings (test/run.sh).
 
 ### Checked at run time

@@ -14,7 +14,7 @@ pub type LogError =
   | out_of_order(line: Int)
   | reading_in_quotes(line: Int)
   | split_temperature(line: Int)
-  | too_few_readings
+  | too_few_readings(found: Int)
   | cut_short
 
 pub LogError is Shown {
@@ -25,7 +25,7 @@ pub LogError is Shown {
         "line {line}: a quote runs over a line break and may hide a reading"
       :split_temperature(line) =>
         "line {line}: the temperature may have been split at a decimal comma"
-      :too_few_readings => "a log needs at least two readings"
+      :too_few_readings(_) => "a log needs at least two readings"
       :cut_short => "the last line has no line break, so the file may have been cut short"
     }
   }
@@ -55,7 +55,7 @@ pub fn parse(text: Str) -> List<Reading> {
     readings.push(Reading { stamp: row.time.second, temperature: row.celsius })
   }
 
-  if readings.size < 2 { fail LogError.too_few_readings }
+  if readings.size < 2 { fail LogError.too_few_readings(readings.size) }
 
   // A last reading of 35.0 that's cut to 3 would look safe.
   if not text.ends_with("\n") { fail LogError.cut_short }

@@ -27,7 +27,8 @@ test "a clock that stands still or goes back is refused" {
 }
 
 test "a log that's too short, cut off or in another unit is refused" {
-  expect parse(each("time,celsius\n", start)) fails LogError.too_few_readings
+  expect parse("time,celsius\n") fails LogError.too_few_readings(0)
+  expect parse(start) fails LogError.too_few_readings(1)
   expect parse("{start}1970-01-01T00:02:00Z,3") fails LogError.cut_short
   expect parse(start.replace("celsius", "fahrenheit")) fails csv.RecordError {
     column: "celsius",

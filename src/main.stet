@@ -3,7 +3,7 @@ import cli
 import io
 import system
 import tasks
-import ./log_file
+import ./log_file { LogError }
 import ./report
 import ./shipment { Shipment }
 import ./shipment_file { Log }
@@ -23,19 +23,29 @@ fn read_text(file: cli.File) -> Text {
   io.read_text(file.path()) catch e { fail NoVerdict { reason: e.unquoted() } }
 }
 
-fn read_log(file: cli.File) -> Log {
+fn read_log(file: cli.File, shipment_text: Str) -> Log {
   text = read_text(file)
-  readings = log_file.parse(text) catch e { fail NoVerdict { reason: "{file.text()}: {e}" } }
   setting = file.setting()
-  (path, name) = setting.path_text().cut_last('/')
-  Log { file: name else path, readings }
+  (path, after_folder) = setting.path_text().cut_last('/')
+  name = after_folder else path
+  readings = log_file.parse(text) catch e {
+    var reason: Text = "{file.text()}: {e}"
+    if e is LogError(:too_few_readings(found))
+        and shipment_file.shortfall(shipment_text, name, found) is some(shortfall) {
+      reason += ": {shortfall}"
+    }
+
+    fail NoVerdict { reason }
+  }
+
+  Log { file: name, readings }
 }
 
 fn read_shipment(options: Options) -> Shipment {
   claim if succeeds { shipment_file.parse returned result }
 
   text = read_text(options.shipment)
-  logs = options.logs.map(file => read_log(file))
+  logs = options.logs.map(file => read_log(file, text))
   shipment_file.parse(text, logs) catch e {
     fail NoVerdict { reason: "{options.shipment.text()}: {e}" }
   }

@@ -36,6 +36,7 @@ pub type DescriptionError =
   | given_twice(file: Text)
   | not_given(file: Text)
   | not_listed(file: Text)
+  | miscounted(file: Text, listed: Int, found: Int)
   | outside_the_trip(file: Text)
 
 pub DescriptionError is Shown {
@@ -46,6 +47,7 @@ pub DescriptionError is Shown {
       :given_twice(file) => "two of the logs are named {file}"
       :not_given(file) => "{file} is listed in \"loggers\", but that log wasn't given"
       :not_listed(file) => "the log {file} was given, but isn't listed in \"loggers\""
+      :miscounted(file, listed, found) => "{file} is listed with {listed} readings, but has {found}"
       :outside_the_trip(file) => "{file} lies outside the trip, whatever its clock error"
     }
   }
@@ -147,6 +149,13 @@ pub fn parse(text: Str, logs: [Log]) -> Shipment {
   Shipment { name: description.shipment, trip, profile, loggers }
 }
 
+// Says how far a log that's too short to use falls short of its listed number, if it has one.
+pub fn shortfall(text: Str, file: Str, found: Int) -> DescriptionError? {
+  description = try json.try_decode<Description>(text)
+  entry = try description.loggers.first_where(entry => entry.file == file)
+  DescriptionError.miscounted(file, try entry.readings, found)
+}
+
 fn check_logs(logs: [Log], entries: [LoggerEntry], trip: Span) {
   claim if succeeds { are_as_listed(logs, entries, trip) }
 
@@ -159,7 +168,12 @@ fn check_logs(logs: [Log], entries: [LoggerEntry], trip: Span) {
 
 fn check_log(log: Log, entry: LoggerEntry, trip: Span) {
   require log.readings.size >= 2
-  claim if succeeds { may_be_from(trip, log, entry) }
+  claim if succeeds { is_whole(log, entry) and may_be_from(trip, log, entry) }
+
+  // This comes first, since a log may lie outside the trip only because it was cut.
+  if entry.readings is some(listed) and listed != log.readings.size {
+    fail DescriptionError.miscounted(log.file, listed, log.readings.size)
+  }
 
   (first, last) = (log.readings[0], log.readings[log.readings.size - 1])
   error = entry.clock_error.seconds
