@@ -439,6 +439,15 @@ test "readings outside the trip count toward the listed number" with scenarios {
   })
 }
 
+test "a log with a second probe gets no verdict" with scenarios {
+  with_tool(() => {
+    a = log(["08:00 5,5", "08:30 5,50", "09:00 5,5"]).replace("celsius", "celsius,celsius2")
+    expect run_on(one_hour, a) == no_verdict(
+      `a.csv: the column "celsius2" may hold temperatures, but only "celsius" is read`
+    )
+  })
+}
+
 // Writes the files that this seed draws, runs the command on them, and returns what it printed.
 fn checked_against_the_model(seed: u64) -> Text {
   var rng = random.new(seed)
