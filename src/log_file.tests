@@ -119,6 +119,43 @@ test "a second probe under the name Celsius isn't passed over" {
     == "two columns have the same name, on line 1"
 }
 
+// A log that's in range, with one more column that isn't.
+fn with_column(name: Str, at: Int) -> Text {
+  var rows: List<List<Text>> = [
+    ["time", "celsius"],
+    ["1970-01-01T00:01:00Z", "5"],
+    ["1970-01-01T00:02:00Z", "5"],
+  ]
+  for i, edit row in rows {
+    row.insert(at, if i == 0 { "\"{name.replace(`"`, `""`)}\"" } else { "50" })
+  }
+
+  rows.map(row => row.join(",") + "\n").join("")
+}
+
+test "whatever a second column of Celsius is called, the log is refused by that name" (
+  before: Text,
+  after: Text,
+  capitals: [Bool; 7],
+) {
+  var word = ""
+  for i, letter in "celsius".bytes {
+    word.push_char(Char(if capitals[i] { letter - 32 } else { letter }))
+  }
+
+  name = "{before}{word}{after}"
+  reason = complaint(with_column(name, each(0..=2)))
+
+  // A name of several lines may be refused sooner, as the work of stray quotes.
+  expect reason.contains("\"{name}\"") or (name.has('\n') and reason.ends_with("hide a reading"))
+}
+
+test "a column that doesn't say Celsius is ignored" {
+  name = each("probe2", "fahrenheit", "°C", "celcius", "cel sius", "time zone")
+  expect parse(with_column(name, each(0..=2)))
+    == [Reading { stamp: 60, temperature: 5 }, Reading { stamp: 120, temperature: 5 }]
+}
+
 test "a column's name may be in any case" {
   expect parse("Time,CELSIUS\n1970-01-01T00:01:00Z,5\n1970-01-01T00:02:00Z,9\n")
     == [Reading { stamp: 60, temperature: 5 }, Reading { stamp: 120, temperature: 9 }]
