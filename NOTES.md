@@ -1,7 +1,7 @@
 # Notes
 
 ## Open questions about the spec
-- **Should a log's unknown columns be refused?** We ignore them, so that exports can be read as they are. That also ignores a second probe under `celsius2`, and the 9 of `8,9` if it lands in a named column.
+None.
 
 ## Rules that must always hold
 1. A shipment is never released if any clock error within the stated bounds could put it over a budget.
@@ -23,7 +23,7 @@
 - A log is refused if a quoted cell has a line break, and either as many commas as a row or a time set off by commas or line breaks, since two stray quotes, such as ditto marks, may have swallowed readings.
 - A log is refused if the column after `celsius` has no name and one of its cells is just digits, since a decimal comma may have split the temperature.
 - A column's name may be in any case, and a log is refused if two names differ only in case or in the spaces around them.
-- A log's other columns and blank lines are ignored. An unknown or repeated field in the shipment file is refused, and so is an arrival that isn't after the departure.
+- A log's blank lines are ignored. An unknown or repeated field in the shipment file is refused, and so is an arrival that isn't after the departure.
 - `readings` is written as an integer, so `null`, `"5"` and `5.0` are refused. A log with another number is refused with both numbers, even if it also lies outside the trip or has fewer than two.
 - A length of time is refused if it uses `ns`, or has a digit that could stand for less than a microsecond.
 - `max_interval` is compared with the stamps as written. A longer silence covers nothing, but an excursion at either end of it may have lasted all through it, even while another logger was in range.

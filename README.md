@@ -47,7 +47,9 @@ The shipment file is JSON, like [example/shipment.json](example/shipment.json).
 | `colder`, `warmer` | The bands, in order outward from the allowed range. Each has a `budget`, and reaches `down_to` or `up_to` a temperature, which it includes. The last may leave that out, and then has no end. Anything beyond the bands has a budget of zero. |
 | `loggers` | For each log: its `file` name, without the folder; its `clock_error`, the most its clock may be off either way; and its `max_interval`, the longest wait between two readings that still counts as covered. It may also give `readings`, a whole number of at least 2. The log is then refused unless it has just that many, counting those outside the trip. |
 
-Each log is a CSV file with the columns `time` and `celsius`, like [example/truck.csv](example/truck.csv). The logs on the command line have to be exactly those in `loggers`, so that none is forgotten. A log is refused as outside the trip if its last stamp plus its clock error is at or before departure, or its first stamp minus its clock error is at or after arrival.
+Each log is a CSV file with the columns `time` and `celsius`, like [example/truck.csv](example/truck.csv). A log is refused if any other column's name contains "celsius", in any case, since that may be a second probe.
+
+The logs on the command line have to be exactly those in `loggers`, so that none is forgotten. A log is refused as outside the trip if its last stamp plus its clock error is at or before departure, or its first stamp minus its clock error is at or after arrival.
 
 Times have a zone, as in `2027-01-04T08:00:00Z` or `2027-01-04 09:00:00+01:00`. Lengths of time look like `90s`, `1h30m` or `7d`. Both are in whole seconds. Temperatures have up to four decimal places.
 
@@ -64,6 +66,7 @@ Times have a zone, as in `2027-01-04T08:00:00Z` or `2027-01-04 09:00:00+01:00`. 
 
 - **A warm handover is charged heavily.** A logger that's stopped on a warm dock is charged until arrival, and one that's started there is charged from departure, even if another logger was in range all that time.
 - **Without `readings`, a log that's cut at the end of a line can't be seen.** It passes for a shorter log, so an excursion in the lost part is missed if another logger covers that time.
+- **Other columns are ignored,** unless their names contain "celsius". So a second probe under a name such as `probe2` or `fahrenheit` goes unseen, and so does the 9 of `8,9` if it lands in a named column.
 
 ## What's proved, and what's tested
 
@@ -105,7 +108,7 @@ The last two stop at the figures. Putting those into the report's tables is only
 
 - **From the text of the files to the whole report.** Drawn shipments, with up to four loggers and six bands, are run through the command and compared with a model that shares no code with it ([src/model.tests](src/model.tests)). This is what checks decoding JSON, CSV, times and temperatures, that no row is lost, that a log gets its own file's name, and that sound files are accepted. It also checks the report's words and figures, the history's order, the loggers that it names, whether a gap is called hidden, and the lines that say a log begins or ends out of range.
 - **That `fits` says what this page says.** That model checks it, and so does a test that tries every pair of clocks on tiny shipments.
-- **Which files are refused,** beyond the rules above. Samples are cut or damaged at every byte, and read from a failing disk. Damage that leaves a sound file can't be seen, such as a changed digit, a decimal comma that spills into a named column, or a log with no `readings` that's cut at the end of a line.
+- **Which files are refused,** beyond the rules above. Samples are cut or damaged at every byte, and read from a failing disk. A second column of Celsius is tried under drawn names. Damage that leaves a sound file can't be seen, such as a changed digit, a decimal comma that spills into a named column, or a log with no `readings` that's cut at the end of a line.
 - **The built program,** on a million readings (test/run.sh).
 
 ### Checked at run time

@@ -14,6 +14,8 @@ pub type LogError =
   | out_of_order(line: Int)
   | reading_in_quotes(line: Int)
   | split_temperature(line: Int)
+  | unread_probe(column: Text)
+  | repeated_probe(line: Int, first: Text, second: Text)
   | too_few_readings(found: Int)
   | cut_short
 
@@ -25,6 +27,10 @@ pub LogError is Shown {
         "line {line}: a quote runs over a line break and may hide a reading"
       :split_temperature(line) =>
         "line {line}: the temperature may have been split at a decimal comma"
+      :unread_probe(column) =>
+        "the column \"{column}\" may hold temperatures, but only \"celsius\" is read"
+      :repeated_probe(line, first, second) =>
+        "two columns have the same name, on line {line}: \"{first}\" and \"{second}\""
       :too_few_readings(_) => "a log needs at least two readings"
       :cut_short => "the last line has no line break, so the file may have been cut short"
     }
@@ -34,12 +40,9 @@ pub LogError is Shown {
 pub fn parse(text: Str) -> List<Reading> {
   claim if succeeds { is_log(result) and text.ends_with("\n") }
 
+  check_header(text)
   var readings = List<Reading>(), reader = csv.named_reader(text, ',')
   columns = reader.names.size
-  if reader.names.any(name => may_hide_a_reading(name, columns)) {
-    fail LogError.reading_in_quotes(reader.line)
-  }
-
   reader.rename_columns(name => unicode.name_key(name))
   while reader.next() {
     if reader.row.any(cell => may_hide_a_reading(cell, columns)) {
@@ -60,6 +63,25 @@ pub fn parse(text: Str) -> List<Reading> {
   // A last reading of 35.0 that's cut to 3 would look safe.
   if not text.ends_with("\n") { fail LogError.cut_short }
   readings
+}
+
+// This reads the header as a plain row, since a named reader doesn't say which name is repeated.
+fn check_header(text: Str) {
+  var header = csv.reader(text, ',')
+  if not header.next() { return }
+  names = header.row
+  if names.any(name => may_hide_a_reading(name, names.size)) {
+    fail LogError.reading_in_quotes(header.line)
+  }
+
+  probes = names.filter(name => unicode.fold_simple(name).contains("celsius"))
+  if probes.first_where(name => unicode.name_key(name) != "celsius") is some(name) {
+    fail LogError.unread_probe(name)
+  }
+
+  if probes.size > 1 {
+    fail LogError.repeated_probe(header.line, probes[0], probes[1])
+  }
 }
 
 // Two stray quotes, such as ditto marks in a column of notes, turn the rows between them into one

@@ -115,8 +115,10 @@ test "ditto marks can't hide a row that's short of cells" {
 
 test "a second probe under the name Celsius isn't passed over" {
   text = "time,celsius,Celsius\n1970-01-01T00:01:00Z,5,50\n1970-01-01T00:02:00Z,5,50\n"
-  expect complaint(text.replace("Celsius", each("Celsius", "celsius\u{a0}", " celsius", "TIME")))
-    == "two columns have the same name, on line 1"
+  name = each("Celsius", "celsius\u{a0}", " celsius")
+  expect complaint(text.replace("Celsius", name))
+    == "two columns have the same name, on line 1: \"celsius\" and \"{name}\""
+  expect complaint(text.replace("Celsius", "TIME")) == "two columns have the same name, on line 1"
 }
 
 // A log that's in range, with one more column that isn't.

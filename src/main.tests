@@ -117,7 +117,7 @@ test "each kind of doubtful file gets no verdict, and says why" with scenarios {
     (
       "van.csv",
       log(["08:00 5,9", "09:00 5,9"]).replace("celsius", "celsius,celsius"),
-      "two columns have the same name, on line 1",
+      `two columns have the same name, on line 1: "celsius" and "celsius"`,
     ),
     ("s.json", sound.replace("11:00", "08:00"), `"arrived" must be later than "departed"`),
     ("s.json", sound.replace("air.csv", "van.csv"), `van.csv is listed twice in "loggers"`),
