@@ -131,7 +131,6 @@ pub proof fn no_excursion_is_cut_off(shipment: Shipment, logger: Logger, reading
           and is_in_or_past(last.temperature, charge.band, allowed))
     })
   } by {
-    prove shipment.profile.bands.has(charge.band)
     prove every second: Int {
       if second - logger.clock_error < first.stamp
           and is_in_or_past(first.temperature, charge.band, allowed) {
