@@ -80,7 +80,7 @@ The proofs are about runs that finish, and count time in whole seconds. A histor
 - In every history that fits, the time in each band and the total out of range are between the least and the most.
 - A band's most is exactly the number of seconds of the trip at which some clock error leaves a gap or has a log show that band. So no second is charged to it twice, and no logger excuses what another shows.
 - If some clock error could put a reading in a band inside the trip, or on either end of it, that band's most is above zero.
-- If a log begins or ends out of range, each second of the trip that some clock error puts beyond that end is in the most of that reading's band, and of each band nearer the allowed range.
+- If a log begins or ends out of range, the most of that reading's band, and of each band nearer the allowed range, is at least the time in the trip that some clock error puts beyond that end.
 
 **No hold is needless** ([src/extremes.stet](src/extremes.stet)).
 
