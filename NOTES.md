@@ -4,20 +4,25 @@
 None.
 
 ## Rules that must always hold
-1. A shipment is never released if any clock error within the stated bounds could put it over a budget.
+1. A shipment is never released if any clock error and handover times within the stated bounds could put it over a budget.
 2. Time that no logger covered, or that might be hiding at a handover, is never assumed safe.
 3. Loggers that ran side by side never charge a budget twice for the same minutes.
-4. An excursion that one logger saw is never excused by another logger, and no temperature outside the allowed range is free.
+4. An excursion that one logger saw while it may have been aboard is never excused by another logger, and no temperature outside the allowed range is free.
 5. What was really spent is never below the least or above the most that's reported.
-6. A shipment is held only when the worst case really is over a budget.
+6. A shipment is held only when the worst case really is over a budget. The worst case judges each second of a handover's window alone, as it does with drifting clocks.
 7. A file that is missing, visibly damaged or ambiguous gets no verdict. "Visibly" leaves out only damage that nothing in the input could show.
-8. A log that can't be from this trip, or has more or fewer readings than are listed for it, gets no verdict.
+8. A log that can't be from this trip or from its logger's leg, or has more or fewer readings than are listed for it, gets no verdict.
+9. A logger neither covers nor charges time when it can't be aboard.
+10. A shipment with no `joined`, `left` or `replaces` gets the answer that it would if there were no legs.
 
 ## Other rules that a user would notice
 - A clock may drift: it may be off by a different amount at each moment, within its bound. So each excursion may be longer than logged by twice the bound.
 - Each budget is for the time in its own band alone. Time in a far band doesn't spend a nearer band's budget.
 - When loggers side by side show different bands, the time counts toward the most of each band, toward the least of neither, and once in the total.
-- A logger counts as being with the shipment for all of its log between departure and arrival. Readings from a logger that was waiting in a depot have to be cut from its file first, or they can cover a real gap.
+- A leg or a window includes its first second and not its last, so a logger that left at 08:30 and one that joined at 08:30 leave no gap and share no second.
+- Only `replaces` makes a swap. Two loggers that just give the same window may both be off the shipment in it.
+- A gap is called "gap with no logger aboard", ahead of its other names, if at any second of it no logger or swapping pair is surely aboard. "After" and "before" name both loggers of a pair that covers the neighboring second, each once, in the order of the table of loggers.
+- The table of handovers has a row for each joining, by `replaces` too, and each leaving that's given, in the order of the table of loggers, joining first.
 - A log is refused if its times don't strictly rise, if it has fewer than two readings, or if a temperature is blank, isn't a number or is below absolute zero.
 - A log is refused if its last line has no line break, since it may have been cut in the middle of a number.
 - A log is refused if a quoted cell has a line break, and either as many commas as a row or a time set off by commas or line breaks, since two stray quotes, such as ditto marks, may have swallowed readings.
@@ -27,6 +32,6 @@ None.
 - `readings` is written as an integer, so `null`, `"5"` and `5.0` are refused. A log with another number is refused with both numbers, even if it also lies outside the trip or has fewer than two.
 - A length of time is refused if it uses `ns`, or has a digit that could stand for less than a microsecond.
 - `max_interval` is compared with the stamps as written. A longer silence covers nothing, but an excursion at either end of it may have lasted all through it, even while another logger was in range.
-- Rule 4 holds even if the log begins or ends in the excursion. The time beyond that end is a silence of that logger, and a hold counts it under "Readings". Where some clock error puts any of it inside the trip, a line under the table of loggers says so, in that table's order, with a log's beginning before its end.
-- Time outside the trip is charged only as far as clock error could bring it inside.
+- Rule 4 holds even if the log begins or ends in the excursion. The time beyond that end is a silence of that logger, and a hold counts it under "Readings". Where some clock error puts any of it inside the trip while that logger may be aboard, a line under the table of loggers says so, in that table's order, with a log's beginning before its end. The line says "when it joined" if the earliest joining is after departure, and "until it left" if the latest leaving is before arrival.
+- Time that's stamped outside the trip or its logger's leg is charged only as far as clock error could bring it inside.
 - The report gives all times in UTC, and lists the loggers by their first reading.
