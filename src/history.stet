@@ -70,10 +70,9 @@ fn excursions(shipment: Shipment, band: Band) -> List<Event> {
       == (shipment.trip.has(second) and shipment.may_show(second, band.range))
   }
 
-  sightings =
-    shipment.loggers.map(logger => (logger.name, logger.might_show(band.range, shipment.trip)))
+  sightings = shipment.loggers.map(logger => logger.might_show(band.range, shipment.trip))
   shipment.excursions(band.range).spans.map(span => {
-    witnesses = names_during(sightings, span).join(", ")
+    witnesses = names_during(shipment, sightings, span).join(", ")
     Event { span, band, description: "{shipment.profile.name_of(band)}: {witnesses}" }
   })
 }
@@ -84,7 +83,8 @@ fn gaps(shipment: Shipment) -> List<Event> {
     lists(result, none, second) == (shipment.trip.has(second) and shipment.may_be_uncovered(second))
   }
 
-  coverage = shipment.loggers.map(logger => (logger.name, logger.surely_covers()))
+  // A gap's neighbor may be the second before the trip, or the one after it.
+  coverage = shipment.coverage(Span { start: shipment.trip.start - 1, end: shipment.trip.end + 1 })
   visible = shipment.with_exact_clocks().gaps()
   shipment.gaps().spans.map(span => {
     var description: Text = if visible.overlaps(span) {
@@ -93,18 +93,19 @@ fn gaps(shipment: Shipment) -> List<Event> {
       "gap hidden by clock error"
     }
 
-    stopped = names_during(coverage, Span { start: span.start - 1, end: span.start })
-    started = names_during(coverage, Span { start: span.end, end: span.end + 1 })
+    stopped = names_during(shipment, coverage, Span { start: span.start - 1, end: span.start })
+    started = names_during(shipment, coverage, Span { start: span.end, end: span.end + 1 })
     if not stopped.is_empty() { description += ", after {stopped.join(" and ")}" }
     if not started.is_empty() { description += ", before {started.join(" and ")}" }
     Event { span, band: none, description }
   })
 }
 
-fn names_during(named_times: [(Text, TimeSet)], span: Span) -> List<Text> {
+// `times` has a set for each logger.
+fn names_during(shipment: Shipment, times: [TimeSet], span: Span) -> List<Text> {
   var names = List<Text>()
-  for (name, times) in named_times {
-    if times.overlaps(span) { names.push(name) }
+  for i, logger in shipment.loggers {
+    if times[i].overlaps(span) { names.push(logger.name) }
   }
 
   names

@@ -2,6 +2,7 @@
 //
 // A "stamp" is a time by the logger's own clock, and a "second" is a true time. At any second, the
 // clock may show any stamp within `clock_error` of it, so the error may drift.
+import ./leg { Leg }
 import ./profile { Celsius, Range }
 import ./spans { Span, TimeSet }
 
@@ -52,6 +53,7 @@ pub data Logger {
   name: Text,
   clock_error: Size,   // in seconds, either way
   max_interval: Size,  // A longer interval is a silence, in which the logger vouches for nothing.
+  leg: Leg,
   first: End,
   intervals: List<Interval>,
   last: End,
@@ -83,6 +85,7 @@ pub fn Logger.new(
   max_interval: Size,
   readings: [Reading],
   allowed: Range,
+  leg: Leg = Leg {},
 ) -> Logger {
   require readings.size >= 2
   claim result.has_log(readings, allowed)
@@ -91,6 +94,7 @@ pub fn Logger.new(
     name,
     clock_error,
     max_interval,
+    leg,
     first: End(readings[0], allowed),
     intervals: intervals_between(readings),
     last: End(readings[readings.size - 1], allowed),
@@ -139,7 +143,8 @@ pub spec fn Logger.rules_out(self, stamp: Int, range: Range) -> Bool {
 }
 
 pub spec fn Logger.may_show(self, second: Int, range: Range) -> Bool {
-  any stamp in second - @clock_error..=second + @clock_error { @shows(stamp, range) }
+  @leg.may_be_aboard(second)
+    and any stamp in second - @clock_error..=second + @clock_error { @shows(stamp, range) }
 }
 
 pub spec fn Logger.must_cover(self, second: Int) -> Bool {
@@ -155,13 +160,14 @@ pub fn Logger.stamps_during(self, trip: Span) -> Span {
   Span { start: trip.start - @clock_error, end: trip.end + @clock_error }
 }
 
-// Returns the seconds of the trip at which some clock error has the log show `range`.
+// Returns the seconds of the trip at which the logger may be aboard, and some clock error has its
+// log show `range`.
 pub fn Logger.might_show(self, range: Range, trip: Span) -> TimeSet {
   claim every second: Int {
     result.has(second) == (trip.has(second) and @may_show(second, range))
   }
 
-  @stamps_showing(range, @stamps_during(trip)).widened(@clock_error).within(trip)
+  @stamps_showing(range, @stamps_during(trip)).widened(@clock_error).within(@leg.maybe_aboard(trip))
 }
 
 fn Logger.stamps_showing(self, range: Range, window: Span) -> TimeSet {
@@ -173,14 +179,14 @@ fn Logger.stamps_showing(self, range: Range, window: Span) -> TimeSet {
   @stamps_where(interval => interval.temperatures.meets(range)).union(TimeSet.of(beyond))
 }
 
-// Returns the seconds that the logger covers whatever its clock error.
+// Returns the seconds that the log covers whatever its clock error, aboard or not.
 pub fn Logger.surely_covers(self) -> TimeSet {
   claim every second: Int { result.has(second) == @must_cover(second) }
 
   @stamps_where(interval => not @is_silence(interval)).narrowed(@clock_error)
 }
 
-// Returns the seconds at which the logger is outside `range` whatever its clock error.
+// Returns the seconds at which the log is outside `range` whatever its clock error, aboard or not.
 pub fn Logger.surely_rules_out(self, range: Range) -> TimeSet {
   claim every second: Int { result.has(second) == @must_rule_out(second, range) }
 

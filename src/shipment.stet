@@ -21,7 +21,9 @@ pub fn Charge.could_be_over(self) -> Bool { @spent.most > @band.budget }
 pub fn Assessment.is_released(self) -> Bool { not @charges.any(charge => charge.could_be_over()) }
 
 pub spec fn Shipment.may_be_uncovered(self, second: Int) -> Bool {
-  not any logger in @loggers { logger.must_cover(second) }
+  not any logger in @loggers {
+    logger.leg.must_be_aboard(second) and logger.must_cover(second)
+  }
 }
 
 pub spec fn Shipment.may_show(self, second: Int, range: Range) -> Bool {
@@ -38,7 +40,9 @@ pub spec fn Shipment.may_be_out(self, second: Int) -> Bool {
 }
 
 pub spec fn Shipment.must_be_out(self, second: Int) -> Bool {
-  any logger in @loggers { logger.must_rule_out(second, @profile.allowed) }
+  any logger in @loggers {
+    logger.leg.must_be_aboard(second) and logger.must_rule_out(second, @profile.allowed)
+  }
 }
 
 // The shipment is out of range, and no log allows any band but this one.
@@ -56,13 +60,25 @@ pub spec fn Shipment.most_time_in(self, band: Band) -> Int {
   @trip.each_second().count(second => @may_be_in(second, band))
 }
 
-// Returns the seconds of the trip that some clock errors would leave with no logger.
+// `times` has a set for each logger. Returns the part of each at which it's surely aboard.
+fn Shipment.while_aboard(self, times: [TimeSet], during: Span) -> List<TimeSet> {
+  require times.size == @loggers.size
+
+  List.filled_by(@loggers.size, i => times[i].within(@loggers[i].leg.surely_aboard(during)))
+}
+
+// Returns the seconds that each logger covers, whatever the clock errors and handover times.
+pub fn Shipment.coverage(self, during: Span) -> List<TimeSet> {
+  @while_aboard(@loggers.map(logger => logger.surely_covers()), during)
+}
+
+// Returns the seconds of the trip that some clock errors and handover times would leave uncovered.
 pub fn Shipment.gaps(self) -> TimeSet {
   claim every second: Int {
     result.has(second) == (@trip.has(second) and @may_be_uncovered(second))
   }
 
-  TimeSet.union_of(@loggers.map(logger => logger.surely_covers())).complement(@trip)
+  TimeSet.union_of(@coverage(@trip)).complement(@trip)
 }
 
 // Returns the seconds of the trip at which some logger might show `range`.
@@ -85,9 +101,12 @@ fn Shipment.excursions_in_any(self, bands: [Band]) -> TimeSet {
 
 // One logger is enough, since another that stayed in range may have been in a better spot.
 fn Shipment.surely_out(self) -> TimeSet {
-  claim every second: Int { result.has(second) == @must_be_out(second) }
+  claim every second: Int {
+    result.has(second) == (@trip.has(second) and @must_be_out(second))
+  }
 
-  TimeSet.union_of(@loggers.map(logger => logger.surely_rules_out(@profile.allowed)))
+  logged_out = @loggers.map(logger => logger.surely_rules_out(@profile.allowed))
+  TimeSet.union_of(@while_aboard(logged_out, @trip))
 }
 
 fn Shipment.charge(self, band: Band) -> Charge {

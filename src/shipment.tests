@@ -1,3 +1,4 @@
+import ./leg { Leg, Window }
 import ./logger { Reading }
 import ./profile { Celsius, Step }
 
@@ -81,4 +82,28 @@ test "an excursion outlasts its log, though another logger covers the rest" {
 test "a hot log that shares no time with the trip is charged for all of it" {
   outside = logger(each(-99, -10, 10, 99), 0, [50, 50])
   expect assessed(10, 0, [logger(0, 0, [5, 5]), outside]).bounds() == [(0, 0), (0, 10), (0, 10)]
+}
+
+// The log is at one temperature from well before a trip of 50 seconds until well after it.
+fn on_leg(name: Str, temperature: Celsius, leg: Leg) -> Logger {
+  Logger { ..logger(-20, 3, List.filled(10, temperature)), name, leg }
+}
+
+fn window(earliest: Int, latest: Int) -> Window { Window { earliest, latest } }
+
+test "a logger is charged while it may be aboard, and is believed while it surely is" {
+  warm = on_leg("a", 12, Leg { joined: window(10, 15), left: window(30, 40) })
+  assessment = assessed(50, 99, [warm, on_leg("b", 5, Leg {})])
+  expect assessment.bounds() == [(0, 0), (15, 30), (0, 0)]
+  expect assessment.total == Spent { least: 15, most: 30 }
+}
+
+test "a logger in a depot's fridge covers no gap" {
+  waiting = on_leg("a", 5, Leg { joined: window(10, 15), left: window(45, 99) })
+  expect assessed(50, 99, [waiting]).bounds() == [(0, 20), (0, 20), (0, 20)]
+}
+
+test "an excursion outlasts its log only until the latest leaving" {
+  dying = Logger { ..logger(0, 3, [5, 12]), leg: Leg { left: window(20, 30) } }
+  expect assessed(50, 99, [dying, on_leg("b", 5, Leg {})]).bounds() == [(0, 0), (0, 30), (0, 0)]
 }
