@@ -4,12 +4,18 @@ import ./spans { Span }
 // A handover happened at one of these two times, or between them.
 pub data Window { earliest: Int, latest: Int } where earliest <= latest
 
+pub fn Window.span(self) -> Span { Span { start: @earliest, end: @latest } }
+
 pub fn are_in_order(joined: Window?, left: Window?) -> Bool {
   not (joined is some(joining) and left is some(leaving) and joining.latest >= leaving.earliest)
 }
 
 // Without a window, there's no limit on that side.
-pub data Leg { joined: Window? = none, left: Window? = none } where are_in_order(joined, left)
+pub data Leg {
+  joined: Window? = none,
+  left: Window? = none,
+  replaces: Text? = none,  // the name of the logger whose leaving was this one's joining
+} where are_in_order(joined, left)
 
 pub spec fn Leg.may_be_aboard(self, second: Int) -> Bool {
   not (@joined is some(joining) and second < joining.earliest)

@@ -155,6 +155,32 @@ pub spec fn Logger.must_rule_out(self, second: Int, range: Range) -> Bool {
   every stamp in second - @clock_error..=second + @clock_error { @rules_out(stamp, range) }
 }
 
+spec fn Logger.may_be_replacing(self, other: Logger, second: Int) -> Bool {
+  @leg.replaces == other.name
+    and @leg.joined == other.leg.left
+    and @leg.joined is some(window)
+    and window.earliest <= second < window.latest
+}
+
+// One of the two may be replacing the other, so at least one is aboard.
+pub spec fn Logger.is_swapping_with(self, other: Logger, second: Int) -> Bool {
+  @may_be_replacing(other, second) or other.may_be_replacing(self, second)
+}
+
+// Returns the window in which one of the two replaced the other, if either did.
+pub fn Logger.swap_with(self, other: Logger) -> Span? {
+  claim every second: Int {
+    (result is some(window) and window.has(second)) == @is_swapping_with(other, second)
+  }
+
+  @replacement_of(other) else other.replacement_of(self)
+}
+
+fn Logger.replacement_of(self, other: Logger) -> Span? {
+  if @leg.replaces != other.name or @leg.joined != other.leg.left { return none }
+  (try @leg.joined).span()
+}
+
 // Returns the stamps that the clock could show at some second of the trip.
 pub fn Logger.stamps_during(self, trip: Span) -> Span {
   Span { start: trip.start - @clock_error, end: trip.end + @clock_error }

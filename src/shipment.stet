@@ -20,10 +20,24 @@ pub fn Charge.could_be_over(self) -> Bool { @spent.most > @band.budget }
 
 pub fn Assessment.is_released(self) -> Bool { not @charges.any(charge => charge.could_be_over()) }
 
+// The logger says it and is surely aboard, or else it's one of a swapping pair who both say it.
+pub spec fn Shipment.is_witness(
+  self,
+  logger: Logger,
+  second: Int,
+  says: fn(Logger) -> Bool,
+) -> Bool {
+  says(logger)
+    and (logger.leg.must_be_aboard(second)
+      or any other in @loggers { logger.is_swapping_with(other, second) and says(other) })
+}
+
+pub spec fn Shipment.has_witness(self, second: Int, says: fn(Logger) -> Bool) -> Bool {
+  any logger in @loggers { @is_witness(logger, second, says) }
+}
+
 pub spec fn Shipment.may_be_uncovered(self, second: Int) -> Bool {
-  not any logger in @loggers {
-    logger.leg.must_be_aboard(second) and logger.must_cover(second)
-  }
+  not @has_witness(second, logger => logger.must_cover(second))
 }
 
 pub spec fn Shipment.may_show(self, second: Int, range: Range) -> Bool {
@@ -40,9 +54,7 @@ pub spec fn Shipment.may_be_out(self, second: Int) -> Bool {
 }
 
 pub spec fn Shipment.must_be_out(self, second: Int) -> Bool {
-  any logger in @loggers {
-    logger.leg.must_be_aboard(second) and logger.must_rule_out(second, @profile.allowed)
-  }
+  @has_witness(second, logger => logger.must_rule_out(second, @profile.allowed))
 }
 
 // The shipment is out of range, and no log allows any band but this one.
@@ -60,16 +72,25 @@ pub spec fn Shipment.most_time_in(self, band: Band) -> Int {
   @trip.each_second().count(second => @may_be_in(second, band))
 }
 
-// `times` has a set for each logger. Returns the part of each at which it's surely aboard.
-fn Shipment.while_aboard(self, times: [TimeSet], during: Span) -> List<TimeSet> {
-  require times.size == @loggers.size
+// `times` has the seconds at which each log says something. Returns those at which the logger with
+// this index is a witness to it.
+fn Shipment.witnessed_by(self, index: Int, times: [TimeSet], during: Span) -> TimeSet {
+  require times.size == @loggers.size, 0 <= index < times.size
 
-  List.filled_by(@loggers.size, i => times[i].within(@loggers[i].leg.surely_aboard(during)))
+  logger = @loggers[index]
+  var parts: List<TimeSet> = [times[index].within(logger.leg.surely_aboard(during))]
+  for at, other in @loggers {
+    window = logger.swap_with(other) else continue
+    parts.push(times[index].intersection(times[at], window.within(during)))
+  }
+
+  TimeSet.union_of(parts)
 }
 
 // Returns the seconds that each logger covers, whatever the clock errors and handover times.
 pub fn Shipment.coverage(self, during: Span) -> List<TimeSet> {
-  @while_aboard(@loggers.map(logger => logger.surely_covers()), during)
+  logged = @loggers.map(logger => logger.surely_covers())
+  List.filled_by(logged.size, i => @witnessed_by(i, logged, during))
 }
 
 // Returns the seconds of the trip that some clock errors and handover times would leave uncovered.
@@ -105,8 +126,8 @@ fn Shipment.surely_out(self) -> TimeSet {
     result.has(second) == (@trip.has(second) and @must_be_out(second))
   }
 
-  logged_out = @loggers.map(logger => logger.surely_rules_out(@profile.allowed))
-  TimeSet.union_of(@while_aboard(logged_out, @trip))
+  logged = @loggers.map(logger => logger.surely_rules_out(@profile.allowed))
+  TimeSet.union_of(List.filled_by(logged.size, i => @witnessed_by(i, logged, @trip)))
 }
 
 fn Shipment.charge(self, band: Band) -> Charge {

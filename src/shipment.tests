@@ -107,3 +107,27 @@ test "an excursion outlasts its log only until the latest leaving" {
   dying = Logger { ..logger(0, 3, [5, 12]), leg: Leg { left: window(20, 30) } }
   expect assessed(50, 99, [dying, on_leg("b", 5, Leg {})]).bounds() == [(0, 0), (0, 30), (0, 0)]
 }
+
+const leaving = Leg { left: window(20, 30) }
+const replacing = Leg { joined: window(20, 30), replaces: "a" }
+
+test "a swap covers its window, but two legs that only share one don't" {
+  first = on_leg("a", 5, leaving)
+  expect assessed(50, 0, [first, on_leg("b", 5, replacing)]).is_released()
+  expect assessed(50, 0, [first, on_leg("b", 5, Leg { joined: window(20, 30) })]).total.most == 10
+}
+
+test "a swap covers only what both logs do, however many loggers replace one" {
+  stopped = Logger { ..logger(-5, 0, [5, 5, 5, 5]), leg: leaving }
+  loggers = [stopped, on_leg("b", 5, replacing), on_leg("c", 5, replacing)]
+  expect assessed(50, 0, loggers).total.most == 5
+}
+
+test "a swap is certainly out of range only if both logs say so" {
+  first = on_leg("a", 12, leaving)
+  expect assessed(50, 0, [first, on_leg("b", 5, replacing)]).total == Spent { least: 20, most: 30 }
+
+  both = assessed(50, 0, [first, on_leg("b", 20, replacing)])
+  expect both.bounds() == [(0, 0), (20, 30), (20, 30)]
+  expect both.total == Spent { least: 50, most: 50 }
+}

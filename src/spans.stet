@@ -116,6 +116,15 @@ pub fn TimeSet.without(self, other: TimeSet, window: Span) -> TimeSet {
   @complement(window).union(other).complement(window)
 }
 
+// Returns the seconds of `window` that are in both sets.
+pub fn TimeSet.intersection(self, other: TimeSet, window: Span) -> TimeSet {
+  claim every second: Int {
+    result.has(second) == (window.has(second) and @has(second) and other.has(second))
+  }
+
+  @without(other.complement(window), window)
+}
+
 // Returns the seconds that are within `margin` of this set.
 pub fn TimeSet.widened(self, margin: Size) -> TimeSet {
   claim every second: Int {

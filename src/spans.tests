@@ -22,11 +22,16 @@ test "each operation agrees with looking at every second" (
   window = Span { start, end }
   both = set_of(first).union(set_of(other))
   rest = both.complement(window)
+  common = set_of(first).intersection(set_of(other), window)
   var count = 0
   for second in -1..14 {
     is_covered = covers(spans_of(first + other), second)
     expect covers(both.spans, second) == is_covered
     expect covers(rest.spans, second) == (start <= second < end and not is_covered)
+    expect covers(common.spans, second)
+      == (start <= second < end
+        and covers(spans_of(first), second)
+        and covers(spans_of(other), second))
     if is_covered and start <= second < end { count += 1 }
   }
 
