@@ -448,6 +448,81 @@ test "a log with a second probe gets no verdict" with scenarios {
   })
 }
 
+fn at(time: Str) -> Text { "\"2027-03-01T{time}:00Z\"" }
+
+fn between(earliest: Str, latest: Str) -> Text { "[{at(earliest)}, {at(latest)}]" }
+
+fn joined(handover: Str) -> Text { ", \"joined\": {handover}" }
+
+fn left(handover: Str) -> Text { ", \"left\": {handover}" }
+
+fn replaces(file: Str) -> Text { ", \"replaces\": \"{file}\"" }
+
+// `leg` has the rest of the fields of the logger's entry.
+data Traveler {
+  clock_error: Text = "0s",
+  leg: Text = "",
+  readings: List<Text> = ["07:50 5", "08:15 5", "08:40 5", "09:10 5"],
+}
+
+// The trip is from 08:00 to 09:00 on March 1, and the logs are a.csv, b.csv and c.csv.
+fn run_with_legs(travelers: [Traveler]) -> CommandResult {
+  files = ["a.csv", "b.csv", "c.csv"]
+  var entries = List<Text>()
+  for i, traveler in travelers {
+    write_file(
+      files[i],
+      log(traveler.readings.map(reading => reading[..])).replace("01-04", "03-01"),
+    )
+    entries.push("""
+      \{"file": "{files[i]}", "clock_error": "{traveler.clock_error}",
+       "max_interval": "30m"{traveler.leg}}
+      """)
+  }
+
+  (opening, _) = one_hour.cut_text(`"loggers"`)
+  write_file("s.json", "{opening.replace("01-04", "03-01")}\"loggers\": [{entries.join(", ")}]}")
+  run_command("s.json {files[..travelers.size].join(" ")}")
+}
+
+test "a leg or a swap that can't be right gets no verdict, and names its log" with scenarios {
+  backward = "has a leg whose latest joining isn't before its earliest leaving"
+  (a, b, reason) = each(
+    ("", replaces("a.csv"), `replaces a.csv, which has no "left"`),
+    ("", replaces("c.csv"), `replaces c.csv, which isn't listed in "loggers"`),
+    (
+      left(at("08:30")),
+      replaces("a.csv") + joined(at("08:30")),
+      `has both "joined" and "replaces"`,
+    ),
+    ("", joined(at("08:40")) + left(at("08:20")), backward),
+    ("", joined(between("08:10", "08:30")) + left(between("08:30", "08:50")), backward),
+    (left(between("08:10", "08:30")), replaces("a.csv") + left(at("08:30")), backward),
+    ("", replaces("b.csv") + left(at("08:30")), backward),
+    (replaces("b.csv") + left(at("08:40")), replaces("a.csv") + left(at("08:20")), backward),
+    ("", joined(between("09:00", "09:05")), "has a leg that lies outside the trip"),
+    ("", left(between("07:55", "08:00")), "has a leg that lies outside the trip"),
+  )
+  with_tool(() => {
+    expect run_with_legs([Traveler { leg: a }, Traveler { leg: b }])
+      == no_verdict("s.json: b.csv {reason}")
+  })
+}
+
+test "a log has to reach into its leg, if only by a second of clock error" with scenarios {
+  (leg, first, last) = each(
+    (joined(at("08:30")), "08:00 5", "08:28 5"),
+    (joined(between("08:30", "08:50")), "08:00 5", "08:28 5"),
+    (left(between("08:10", "08:30")), "08:32 5", "09:00 5"),
+  )
+  with_tool(() => {
+    b = Traveler { clock_error: "2m", leg, readings: [first, last] }
+    expect run_with_legs([Traveler {}, b])
+      == no_verdict("s.json: b.csv lies outside its leg, whatever its clock error")
+    expect run_with_legs([Traveler {}, Traveler { ..b, clock_error: "2m1s" }]).exit_code == 0
+  })
+}
+
 // Writes the files that this seed draws, runs the command on them, and returns what it printed.
 fn checked_against_the_model(seed: u64) -> Text {
   var rng = random.new(seed)

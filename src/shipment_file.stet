@@ -1,5 +1,6 @@
 // Reads the reviewer's description of a shipment, and pairs its loggers with their files.
 import json { Json }
+import ./leg { Leg, Window, are_in_order }
 import ./logger { Logger, Reading }
 import ./profile { Celsius, Profile, Range, Step }
 import ./shipment { Shipment }
@@ -22,8 +23,31 @@ data WarmerBand is Json { up_to: Celsius?, budget: Length }
 
 type ReadingCount = Int where it >= 2
 
+type Handover = at(Instant) | between(TwoTimes)
+
+Handover is Json { tag = :untagged }
+
+type TwoTimes = List<Instant>
+  where it.size == 2 and it[0].second <= it[1].second,
+    "must be two times, the earliest and then the latest"
+
+fn Handover.window(self) -> Window {
+  match self {
+    :at(time) => Window { earliest: time.second, latest: time.second }
+    :between(ends) => Window { earliest: ends[0].second, latest: ends[1].second }
+  }
+}
+
 // The bounds have no defaults, since any default would trust a logger on the reviewer's behalf.
-data LoggerEntry { file: Text, clock_error: Length, max_interval: Length, readings: ReadingCount? }
+data LoggerEntry {
+  file: Text,
+  clock_error: Length,
+  max_interval: Length,
+  readings: ReadingCount?,
+  joined: Handover?,
+  left: Handover?,
+  replaces: Text?,
+}
 
 LoggerEntry is Json { null_is_none = false }
 
@@ -38,6 +62,12 @@ pub type DescriptionError =
   | not_listed(file: Text)
   | miscounted(file: Text, listed: Int, found: Int)
   | outside_the_trip(file: Text)
+  | joins_twice(file: Text)
+  | replaces_unlisted(file: Text, replaced: Text)
+  | replaced_never_left(file: Text, replaced: Text)
+  | backward_leg(file: Text)
+  | never_aboard(file: Text)
+  | outside_its_leg(file: Text)
 
 pub DescriptionError is Shown {
   fn text(self) -> Text {
@@ -49,16 +79,50 @@ pub DescriptionError is Shown {
       :not_listed(file) => "the log {file} was given, but isn't listed in \"loggers\""
       :miscounted(file, listed, found) => "{file} is listed with {listed} readings, but has {found}"
       :outside_the_trip(file) => "{file} lies outside the trip, whatever its clock error"
+      :joins_twice(file) => "{file} has both \"joined\" and \"replaces\""
+      :replaces_unlisted(file, replaced) =>
+        "{file} replaces {replaced}, which isn't listed in \"loggers\""
+      :replaced_never_left(file, replaced) => "{file} replaces {replaced}, which has no \"left\""
+      :backward_leg(file) =>
+        "{file} has a leg whose latest joining isn't before its earliest leaving"
+      :never_aboard(file) => "{file} has a leg that lies outside the trip"
+      :outside_its_leg(file) => "{file} lies outside its leg, whatever its clock error"
     }
   }
 }
 
-// The logger has this log's readings, and the bounds that are listed under the log's name.
+spec fn is_given_as(window: Window?, handover: Handover?) -> Bool {
+  Window { earliest, latest } = window else return handover is none
+  (handover is some(:at(time)) and earliest == time.second and latest == time.second)
+    or (handover is some(:between(ends))
+      and earliest == ends[0].second
+      and latest == ends[1].second)
+}
+
+// The leg has the entry's own windows, except that a replacement joins when the other logger left.
+spec fn is_leg_of(leg: Leg, entry: LoggerEntry, entries: [LoggerEntry]) -> Bool {
+  has_its_joining = if entry.replaces is some(replaced) {
+    entry.joined is none and any other in entries {
+      other.file == replaced and other.left is not none and is_given_as(leg.joined, other.left)
+    }
+  } else {
+    is_given_as(leg.joined, entry.joined)
+  }
+
+  has_its_joining and is_given_as(leg.left, entry.left) and leg.replaces == entry.replaces
+}
+
+spec fn gives_a_leg(entry: LoggerEntry, entries: [LoggerEntry]) -> Bool {
+  any leg: Leg { is_leg_of(leg, entry, entries) }
+}
+
+// The logger has this log's readings, and the bounds and the leg that are listed under its name.
 spec fn is_made_from(logger: Logger, log: Log, entries: [LoggerEntry], allowed: Range) -> Bool {
   logger.name == log.file and logger.has_log(log.readings, allowed) and every entry in entries {
     if entry.file == log.file {
       logger.clock_error == entry.clock_error.seconds
         and logger.max_interval == entry.max_interval.seconds
+        and is_leg_of(logger.leg, entry, entries)
     }
   }
 }
@@ -112,6 +176,15 @@ spec fn are_as_listed(logs: [Log], entries: [LoggerEntry], trip: Span) -> Bool {
   }
 }
 
+// The logger may be aboard during the trip. Some clock error has its log end after its earliest
+// joining, and some has it begin before its latest leaving.
+spec fn may_have_traveled(logger: Logger, trip: Span) -> Bool {
+  error = logger.clock_error
+  not (logger.leg.joined is some(joining) and logger.last.stamp + error <= joining.earliest)
+    and not (logger.leg.left is some(leaving) and logger.first.stamp - error >= leaving.latest)
+    and any second in trip.start..trip.end { logger.leg.may_be_aboard(second) }
+}
+
 spec fn describes(description: Description, logs: [Log], shipment: Shipment) -> Bool {
   colder = description.colder.map(band => Step { edge: band.down_to, budget: band.budget.seconds })
   warmer = description.warmer.map(band => Step { edge: band.up_to, budget: band.budget.seconds })
@@ -125,6 +198,7 @@ spec fn describes(description: Description, logs: [Log], shipment: Shipment) -> 
     and match_up(description.loggers, logs)
     and are_as_listed(logs, description.loggers, shipment.trip)
     and are_made_from(shipment.loggers, logs, description.loggers, shipment.profile.allowed)
+    and every logger in shipment.loggers { may_have_traveled(logger, shipment.trip) }
 }
 
 pub fn parse(text: Str, logs: [Log]) -> Shipment {
@@ -146,6 +220,7 @@ pub fn parse(text: Str, logs: [Log]) -> Shipment {
   )
   loggers = pair_up(description.loggers, logs, profile.allowed)
   check_logs(logs, description.loggers, trip)
+  for logger in loggers { check_leg(logger, trip) }
   Shipment { name: description.shipment, trip, profile, loggers }
 }
 
@@ -182,8 +257,41 @@ fn check_log(log: Log, entry: LoggerEntry, trip: Span) {
   }
 }
 
+fn check_leg(logger: Logger, trip: Span) {
+  claim succeeds == may_have_traveled(logger, trip)
+
+  if logger.leg.maybe_aboard(trip).seconds() == 0 {
+    fail DescriptionError.never_aboard(logger.name)
+  }
+
+  error = logger.clock_error
+  if (logger.leg.joined is some(joining) and logger.last.stamp + error <= joining.earliest)
+      or (logger.leg.left is some(leaving) and logger.first.stamp - error >= leaving.latest) {
+    fail DescriptionError.outside_its_leg(logger.name)
+  }
+}
+
+fn leg_of(entry: LoggerEntry, entries: [LoggerEntry]) -> Leg {
+  claim if succeeds { is_leg_of(result, entry, entries) }
+
+  joined = joining_of(entry, entries)
+  left = entry.left?.window()
+  if not are_in_order(joined, left) { fail DescriptionError.backward_leg(entry.file) }
+  Leg { joined, left, replaces: entry.replaces }
+}
+
+fn joining_of(entry: LoggerEntry, entries: [LoggerEntry]) -> Window? {
+  name = entry.replaces else return entry.joined?.window()
+  if entry.joined is not none { fail DescriptionError.joins_twice(entry.file) }
+  replaced = entries.first_where(other => other.file == name)
+    else fail DescriptionError.replaces_unlisted(entry.file, name)
+  left = replaced.left else fail DescriptionError.replaced_never_left(entry.file, name)
+  left.window()
+}
+
 fn pair_up(entries: [LoggerEntry], logs: [Log], allowed: Range) -> List<Logger> {
-  claim succeeds == match_up(entries, logs)
+  claim succeeds
+    == (match_up(entries, logs) and every entry in entries { gives_a_leg(entry, entries) })
   claim if succeeds { are_made_from(result, logs, entries, allowed) }
 
   for entry in entries {
@@ -197,7 +305,14 @@ fn pair_up(entries: [LoggerEntry], logs: [Log], allowed: Range) -> List<Logger> 
   loggers = logs.map(log => {
     entry = entries.first_where(entry => entry.file == log.file)
       else fail DescriptionError.not_listed(log.file)
-    Logger(log.file, entry.clock_error.seconds, entry.max_interval.seconds, log.readings, allowed)
+    Logger(
+      log.file,
+      entry.clock_error.seconds,
+      entry.max_interval.seconds,
+      log.readings,
+      allowed,
+      leg_of(entry, entries),
+    )
   })
 
   prove every i, a in entries {

@@ -52,3 +52,47 @@ test "a field that's misspelled, repeated, missing or negative is refused" {
   )
   expect parse(sample.replace(good, bad), logs(["a", "b"])) fails json.Error { .. }
 }
+
+// In `fields`, T1 and T2 stand for two times in the trip.
+fn parse_with(fields: Str) -> Shipment {
+  timed = fields.replace("T1", `"1970-01-01T00:01:01Z"`).replace("T2", `"1970-01-01T00:02:00Z"`)
+  parse(sample.replace(`"b",`, "\"b\", {timed},"), logs(["a", "b"]))
+}
+
+test "a handover is a time or a window, and may lie outside the trip" {
+  (value, earliest, latest) = each(
+    ("T1", 61, 61),
+    ("[T1, T1]", 61, 61),
+    ("[T1, T2]", 61, 120),
+    (`["1970-01-01T00:00:00Z", "1970-01-01T02:00:00+01:00"]`, 0, 3600),
+  )
+  window = Window { earliest, latest }
+  expect parse_with("\"joined\": {value}").loggers[1].leg == Leg { joined: window }
+  expect parse_with("\"left\": {value}").loggers[1].leg == Leg { left: window }
+}
+
+test "any other form of a handover is refused" {
+  field = each("joined", "left")
+  value = each(
+    "null",
+    "61",
+    "true",
+    `""`,
+    `"1970-01-01T00:01:01"`,
+    `"1970-01-01T00:01:01.5Z"`,
+    "[]",
+    "[T1]",
+    "[T2, T1]",
+    "[T1, T2, T2]",
+    "[T1, null]",
+    "[[T1, T2]]",
+    `{"at": T1}`,
+    `{"between": [T1, T2]}`,
+  )
+  expect parse_with("\"{field}\": {value}") fails json.Error { .. }
+}
+
+test "what a logger replaces has to be one name" {
+  value = each("null", "0", `["a"]`, "false")
+  expect parse_with("\"replaces\": {value}") fails json.Error { path: "loggers[1].replaces", .. }
+}
