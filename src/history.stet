@@ -85,9 +85,12 @@ fn gaps(shipment: Shipment) -> List<Event> {
 
   // A gap's neighbor may be the second before the trip, or the one after it.
   coverage = shipment.coverage(Span { start: shipment.trip.start - 1, end: shipment.trip.end + 1 })
+  unattended = shipment.unattended()
   visible = shipment.with_exact_clocks().gaps()
   shipment.gaps().spans.map(span => {
-    var description: Text = if visible.overlaps(span) {
+    var description: Text = if unattended.overlaps(span) {
+      "gap with no logger aboard"
+    } else if visible.overlaps(span) {
       "gap in the logs"
     } else {
       "gap hidden by clock error"

@@ -523,6 +523,37 @@ test "a log has to reach into its leg, if only by a second of clock error" with 
   })
 }
 
+test "a gap is named for a moment with no logger aboard, whatever else is in it" with scenarios {
+  with_tool(() => {
+    a = Traveler { leg: left(at("08:30")), readings: ["08:00 5", "08:20 5"] }
+    expect run_with_legs([a, Traveler { leg: joined(at("08:31")) }]).stdout
+      .contains("11m  gap with no logger aboard, after a.csv, before b.csv\n")
+    expect run_with_legs([a, Traveler { leg: joined(at("08:30")) }]).stdout
+      .contains("10m  gap in the logs, after a.csv, before b.csv\n")
+  })
+}
+
+test "an end that's out of range gets a line only if it can fall on the leg" with scenarios {
+  on_leg = """
+    a.csv begins out of range, so its excursion may have begun when it joined.
+    a.csv ends out of range, so its excursion may have lasted until it left.
+    """
+  on_trip = on_leg.replace("when it joined", "at departure").replace("it left", "arrival")
+  (earliest, latest, lines) =
+    each(("08:00", "09:00", on_trip[..]), ("08:11", "08:49", on_leg), ("08:12", "08:48", ""))
+  with_tool(() => {
+    a = Traveler {
+      clock_error: "2m",
+      leg: joined(between(earliest, "08:20")) + left(between("08:40", latest)),
+      readings: ["08:10 12", "08:30 5", "08:50 12"],
+    }
+
+    report = run_with_legs([a, Traveler {}]).stdout
+    expect report.starts_with("RELEASE")
+    expect report.lines().filter(line => line.contains("its excursion")).join("\n") == lines
+  })
+}
+
 // Writes the files that this seed draws, runs the command on them, and returns what it printed.
 fn checked_against_the_model(seed: u64) -> Text {
   var rng = random.new(seed)

@@ -138,13 +138,16 @@ fn open_ends(shipment: Shipment) -> Text {
   var text = ""
   for logger in shipment.loggers {
     name = printf.replace_control_chars(logger.name)
-    during = logger.stamps_during(shipment.trip)
+    aboard = logger.leg.maybe_aboard(shipment.trip)
+    during = logger.stamps_during(aboard)
     if logger.first.beyond is not none and during.start < logger.first.stamp {
-      text += "{name} begins out of range, so its excursion may have begun at departure.\n"
+      start = if aboard.start > shipment.trip.start { "when it joined" } else { "at departure" }
+      text += "{name} begins out of range, so its excursion may have begun {start}.\n"
     }
 
     if logger.last.beyond is not none and logger.last.stamp < during.end {
-      text += "{name} ends out of range, so its excursion may have lasted until arrival.\n"
+      end = if aboard.end < shipment.trip.end { "it left" } else { "arrival" }
+      text += "{name} ends out of range, so its excursion may have lasted until {end}.\n"
     }
   }
 

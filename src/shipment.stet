@@ -72,8 +72,12 @@ pub spec fn Shipment.most_time_in(self, band: Band) -> Int {
   @trip.each_second().count(second => @may_be_in(second, band))
 }
 
-// `times` has the seconds at which each log says something. Returns those at which the logger with
-// this index is a witness to it.
+// `times` has the seconds at which each log says something. Returns, for each logger, those at
+// which it's a witness to that.
+fn Shipment.witnessed(self, times: [TimeSet], during: Span) -> List<TimeSet> {
+  List.filled_by(@loggers.size, index => @witnessed_by(index, times, during))
+}
+
 fn Shipment.witnessed_by(self, index: Int, times: [TimeSet], during: Span) -> TimeSet {
   require times.size == @loggers.size, 0 <= index < times.size
 
@@ -89,8 +93,7 @@ fn Shipment.witnessed_by(self, index: Int, times: [TimeSet], during: Span) -> Ti
 
 // Returns the seconds that each logger covers, whatever the clock errors and handover times.
 pub fn Shipment.coverage(self, during: Span) -> List<TimeSet> {
-  logged = @loggers.map(logger => logger.surely_covers())
-  List.filled_by(logged.size, i => @witnessed_by(i, logged, during))
+  @witnessed(@loggers.map(logger => logger.surely_covers()), during)
 }
 
 // Returns the seconds of the trip that some clock errors and handover times would leave uncovered.
@@ -100,6 +103,12 @@ pub fn Shipment.gaps(self) -> TimeSet {
   }
 
   TimeSet.union_of(@coverage(@trip)).complement(@trip)
+}
+
+// Returns the seconds of the trip at which no logger or swapping pair is surely aboard.
+pub fn Shipment.unattended(self) -> TimeSet {
+  whole_trip = List.filled(@loggers.size, TimeSet.of([@trip]))
+  TimeSet.union_of(@witnessed(whole_trip, @trip)).complement(@trip)
 }
 
 // Returns the seconds of the trip at which some logger might show `range`.
@@ -127,7 +136,7 @@ fn Shipment.surely_out(self) -> TimeSet {
   }
 
   logged = @loggers.map(logger => logger.surely_rules_out(@profile.allowed))
-  TimeSet.union_of(List.filled_by(logged.size, i => @witnessed_by(i, logged, @trip)))
+  TimeSet.union_of(@witnessed(logged, @trip))
 }
 
 fn Shipment.charge(self, band: Band) -> Charge {
