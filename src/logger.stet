@@ -49,6 +49,19 @@ fn End.carries_on(self, range: Range) -> Bool {
   @beyond is some(temperatures) and temperatures.meets(range)
 }
 
+// A number of readings, and how many of them are out of range.
+pub data Tally { readings: Int, out_of_range: Int }
+
+fn Tally.of(readings: [Reading], allowed: Range, is_counted: fn(Int) -> Bool) -> Tally {
+  counted = readings.filter(reading => is_counted(reading.stamp))
+  Tally {
+    readings: counted.size,
+    out_of_range: counted.count(
+      reading => not (allowed.low <= reading.temperature <= allowed.high)
+    ),
+  }
+}
+
 pub data Logger {
   name: Text,
   clock_error: Size,   // in seconds, either way
@@ -57,6 +70,8 @@ pub data Logger {
   first: End,
   intervals: List<Interval>,
   last: End,
+  before_leg: Tally,  // These two are off the leg whatever the clock error that was listed.
+  after_leg: Tally,
 }
 
 // The interval runs from one reading to the other, and has just the temperatures between theirs.
@@ -98,6 +113,12 @@ pub fn Logger.new(
     first: End(readings[0], allowed),
     intervals: intervals_between(readings),
     last: End(readings[readings.size - 1], allowed),
+    before_leg: Tally.of(readings, allowed, stamp => {
+      leg.joined is some(joining) and stamp + clock_error < joining.earliest
+    }),
+    after_leg: Tally.of(readings, allowed, stamp => {
+      leg.left is some(leaving) and stamp - clock_error > leaving.latest
+    }),
   }
 }
 

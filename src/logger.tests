@@ -1,3 +1,5 @@
+import ./leg { Window }
+
 const allowed = Range { low: 2, high: 8 }
 const warm = Range { low: 8.0001, high: 15 }
 const trip = Span { start: 0, end: 60 }
@@ -47,4 +49,14 @@ test "beyond an end that's out of range, a log covers nothing and shows the way 
   expect pairs(open.might_show(Range { low: 20.0001, high: 99 }, trip)).is_empty()
   expect pairs(open.surely_covers()) == [(12, 48)]
   expect pairs(open.surely_rules_out(allowed)).is_empty()
+}
+
+test "a reading is off the leg only if no clock error could put it on either end" {
+  log: List<(Int, Celsius)> = [(5, 2), (6, 8), (7, 1), (8, 20), (42, 20), (43, 20)]
+  readings = log.map(((stamp, temperature)) => Reading { stamp, temperature })
+  joined = Window { earliest: 10, latest: 20 }
+  left = Window { earliest: 30, latest: 40 }
+  traveled = Logger("a", 2, 10, readings, allowed, Leg { joined, left })
+  expect traveled.before_leg == Tally { readings: 3, out_of_range: 1 }
+  expect traveled.after_leg == Tally { readings: 1, out_of_range: 1 }
 }

@@ -3,6 +3,8 @@ import printf
 import unicode
 import ./history
 import ./hold { Hold }
+import ./leg { Window }
+import ./logger { Tally }
 import ./profile { degrees }
 import ./shipment { Assessment, Charge, Shipment }
 import ./times { Instant, length_text }
@@ -22,6 +24,7 @@ pub fn write(shipment: Shipment, assessment: Assessment) -> Text {
 
   sections.push(history_table(shipment))
   sections.push(logger_table(shipment) + open_ends(shipment))
+  if handover_table(shipment) is some(handovers) { sections.push(handovers) }
   sections.join("\n")
 }
 
@@ -152,6 +155,33 @@ fn open_ends(shipment: Shipment) -> Text {
   }
 
   text
+}
+
+fn handover_table(shipment: Shipment) -> Text? {
+  var rows = List<List<Text>>()
+  for logger in shipment.loggers {
+    if logger.leg.joined is some(window) {
+      rows.push(handover_row("{logger.name} joined", window, logger.before_leg))
+    }
+
+    if logger.leg.left is some(window) {
+      rows.push(handover_row("{logger.name} left", window, logger.after_leg))
+    }
+  }
+
+  if rows.is_empty() { return none }
+  rows.insert(0, ["Handover", "Earliest", "Latest", "Readings beyond", "Out of range"])
+  unicode.format_table(rows, [:left, :left, :left, :right, :right])
+}
+
+fn handover_row(handover: Str, window: Window, beyond: Tally) -> List<Text> {
+  [
+    handover,
+    time_text(window.earliest),
+    time_text(window.latest),
+    "{beyond.readings}",
+    "{beyond.out_of_range}",
+  ]
 }
 
 fn time_text(second: Int) -> Text { Instant { second }.text() }
