@@ -4,12 +4,18 @@ import random
 // A temperature is in ten-thousandths of a degree. A time is a number of ticks after departure.
 pub data Point { stamp: Int, temperature: Int }
 
+pub data Handover { earliest: Int, latest: Int }
+
+// A log that replaces another has that one's leaving as `joined`, though its entry won't say so.
 pub data Log {
   name: Text,
   clock_error: Int,
   max_interval: Int,
   points: List<Point>,
   listed_size: Int?,
+  joined: Handover? = none,
+  left: Handover? = none,
+  replaces: Text? = none,
 }
 
 pub fn Log.first(self) -> Point { @points[0] }
@@ -27,7 +33,7 @@ fn between(edit rng: random.Rng, low: Int, high: Int) -> Int { low + rng.below(h
 fn one_of<T: Copy>(edit rng: random.Rng, options: [T]) -> T { options[rng.below(options.size)] }
 
 // The budgets are left empty, so that they can be set close to what's spent.
-pub fn draw(edit rng: random.Rng) -> Drawn {
+pub fn draw(edit rng: random.Rng, has_handovers: Bool) -> Drawn {
   arrival = between(edit rng, 1, 90)
   low = one_of(edit rng, [20_000, -250_000, 0])
   high = low + one_of(edit rng, [60_000, 60_000, 0])
@@ -48,7 +54,11 @@ pub fn draw(edit rng: random.Rng) -> Drawn {
       (arrival * leg / legs, arrival * (leg + 1) / legs)
     }
 
-    logs.push(draw_log(edit rng, names[leg], from, to, between(edit rng, low, high), unusual))
+    spare = if has_handovers { one_of(edit rng, [0, 4, 15]) } else { 0 }
+    usual = between(edit rng, low, high)
+    var log = draw_log(edit rng, names[leg], from - spare, to + spare, usual, unusual)
+    if has_handovers { add_handovers(edit rng, edit log, from, to, logs) }
+    logs.push(log)
   }
 
   if rng.below(8) == 0 {
@@ -56,6 +66,25 @@ pub fn draw(edit rng: random.Rng) -> Drawn {
   }
 
   Drawn { tick: one_of(edit rng, [1, 60, 1801]), arrival, colder, warmer, logs }
+}
+
+fn add_handovers(edit rng: random.Rng, edit log: Log, from: Int, to: Int, earlier: [Log]) {
+  if rng.below(5) > 0 { log.left = draw_handover(edit rng, to) }
+  if rng.below(3) > 0 { log.joined = draw_handover(edit rng, from) }
+
+  // It mostly replaces the logger before it, and sometimes the one before that.
+  replaced = earlier.get(earlier.size - one_of(edit rng, [1, 1, 2])) else return
+  leaving = replaced.left else return
+  if leaving.latest < to - 4 and rng.below(4) > 0 {
+    log.replaces = replaced.name
+    log.joined = leaving
+  }
+}
+
+fn draw_handover(edit rng: random.Rng, near: Int) -> Handover {
+  reach = if rng.below(20) == 0 { 60 } else { 3 }
+  earliest = near + between(edit rng, -reach, reach) - 1
+  Handover { earliest, latest: earliest + one_of(edit rng, [0, 1, 3, 6]) }
 }
 
 // Moves the log to where it only just reaches the trip, only just misses it, or is far from it.
@@ -168,11 +197,23 @@ fn Drawn.bands_text(self, side: Side, field: Str) -> Text {
   bands.join(", ")
 }
 
+fn Drawn.handover_text(self, field: Str, handover: Handover?) -> Text {
+  Handover { earliest, latest } = handover else return ""
+  if earliest == latest { return ", \"{field}\": \"{@time(earliest)}\"" }
+  ", \"{field}\": [\"{@time(earliest, (19_800, "+05:30"))}\", \"{@time(latest)}\"]"
+}
+
+fn Drawn.leg_text(self, log: Log) -> Text {
+  leaving = @handover_text("left", log.left)
+  replaced = log.replaces else return @handover_text("joined", log.joined) + leaving
+  ", \"replaces\": \"{replaced}\"{leaving}"
+}
+
 fn Drawn.logger_text(self, log: Log) -> Text {
   readings = if log.listed_size is some(size) { ", \"readings\": {size}" } else { "" }
   """
     \{"file": "{log.name}", "clock_error": "{@length(log.clock_error)}",
-     "max_interval": "{log.max_interval * @tick}s"{readings}}
+     "max_interval": "{log.max_interval * @tick}s"{readings}{@leg_text(log)}}
     """
 }
 

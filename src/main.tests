@@ -819,9 +819,9 @@ test "swaps chain, and an interval that straddles one counts for the part inside
 }
 
 // Writes the files that this seed draws, runs the command on them, and returns what it printed.
-fn checked_against_the_model(seed: u64) -> Text {
+fn checked_against_the_model(seed: u64, has_handovers: Bool = false) -> Text {
   var rng = random.new(seed)
-  shipment = model.draw_with_budgets(edit rng)
+  shipment = model.draw_with_budgets(edit rng, has_handovers)
   write_file("s.json", shipment.shipment_text(edit rng))
   for drawn in shipment.logs {
     write_file("logs/{drawn.name}", shipment.log_text(drawn, edit rng))
@@ -872,5 +872,45 @@ test "the drawn shipments reach every kind of verdict, standing and event" with 
 
     released = reports.filter(report => report.starts_with("RELEASE: "))
     expect released.count(report => report.contains("at least 0s left")) >= 20
+  })
+}
+
+test "with legs and swaps too, the command agrees with the model" (seed: u64) with scenarios {
+  scenarios.run(main, autostart: false, () => {
+    _ = checked_against_the_model(seed, has_handovers: true)
+  })
+}
+
+test "the drawn legs reach every kind of gap, open end and refusal" with scenarios {
+  set_time_limit(120s)
+  scenarios.run(main, autostart: false, () => {
+    var reports = List<Text>(), swap_counts = List<Int>()
+    for seed in 0..300 {
+      report = checked_against_the_model(u64(seed), has_handovers: true)
+      shipment = read_file("s.json") else panic("it was just written")
+      if report.contains("Handover") { swap_counts.push(shipment.count("replaces")) }
+      reports.push(report)
+    }
+
+    for words in [
+      "RELEASE: ",
+      "Clock error decides",
+      "gap with no logger aboard",
+      "gap in the logs",
+      "gap hidden by clock error",
+      ".csv and ",
+      "at departure",
+      "when it joined",
+      "until arrival",
+      "until it left",
+      "isn't before its earliest leaving",
+      "leg that lies outside the trip",
+      "outside its leg",
+    ] {
+      expect (words, reports.any(report => report.contains(words))) == (words, true)
+    }
+
+    expect swap_counts.count(swaps => swaps == 1) >= 20
+    expect swap_counts.count(swaps => swaps > 1) >= 10
   })
 }

@@ -1,7 +1,8 @@
 // A slow, plain model of the command, from README.md. For each tick of the trip, it tries all that
-// the clocks could show together. It uses none of the program's code, and has to stay that way.
+// the clocks could show together, for each set of loggers that could be aboard. It uses none of the
+// program's code, and has to stay that way.
 import random
-import ./drawn { Drawn, Log, Point, Side, degrees }
+import ./drawn { Drawn, Handover, Log, Point, Side, degrees }
 
 fn Drawn.zone_of(self, temperature: Int) -> Int {
   @warmer.edges.count(edge => temperature > edge) - @colder.edges.count(edge => temperature < edge)
@@ -67,15 +68,53 @@ fn allows(views: [View], zone: Int) -> Bool {
   views.any(view => view.has(zone)) and not (is_seen_out and zone == 0)
 }
 
+// Returns each answer that there may be to whether the handover has happened by this tick.
+fn Handover.is_over(self, time: Int) -> List<Bool> {
+  List.filled_by(@latest - @earliest + 1, i => @earliest + i <= time)
+}
+
+fn Log.could_be(self, is_aboard: Bool, time: Int) -> Bool {
+  joinings = @joined?.is_over(time) else [true]
+  leavings = @left?.is_over(time) else [false]
+  joinings.any(has_joined => leavings.any(has_left => is_aboard == (has_joined and not has_left)))
+}
+
+fn Log.is_taking_over(self, other: Log, time: Int) -> Bool {
+  @replaces == other.name and other.left is some(swap) and swap.earliest <= time < swap.latest
+}
+
+// Returns each set of loggers that could be all that's aboard at this tick, as indexes.
+fn Drawn.crews(self, time: Int) -> List<List<Int>> {
+  var crews: List<List<Int>> = [[]]
+  for i, log in @logs {
+    with_it = crews.map(crew => crew + [i])
+    if not log.could_be(is_aboard: false, time: time) { crews.clear() }
+    if log.could_be(is_aboard: true, time: time) { crews.append(with_it) }
+  }
+
+  for i, log in @logs {
+    for j, other in @logs {
+      if log.is_taking_over(other, time) { crews.retain(crew => crew.has(i) or crew.has(j)) }
+    }
+  }
+
+  crews
+}
+
+fn Drawn.views_together(self, crew: [Int], time: Int) -> List<List<View>> {
+  var together: List<List<View>> = [[]]
+  for i in crew {
+    views = @views(@logs[i], time)
+    together = together.flat_map(others => views.map(view => others + [view]))
+  }
+
+  together
+}
+
 // Returns the zones that the shipment may be in, for each tick of the trip.
 fn Drawn.possible(self) -> List<List<Int>> {
   List.filled_by(@arrival, time => {
-    var together: List<List<View>> = [[]]
-    for log in @logs {
-      views = @views(log, time)
-      together = together.flat_map(others => views.map(view => others + [view]))
-    }
-
+    together = @crews(time).flat_map(crew => @views_together(crew, time))
     @zones().filter(zone => together.any(views => allows(views, zone)))
   })
 }
@@ -83,8 +122,8 @@ fn Drawn.possible(self) -> List<List<Int>> {
 fn most(possible: [List<Int>], zone: Int) -> Int { possible.count(zones => zones.has(zone)) }
 
 // Draws a shipment whose budgets are just met, have room to spare, or are just or far too small.
-pub fn draw_with_budgets(edit rng: random.Rng) -> Drawn {
-  var shipment = drawn.draw(edit rng)
+pub fn draw_with_budgets(edit rng: random.Rng, has_handovers: Bool) -> Drawn {
+  var shipment = drawn.draw(edit rng, has_handovers)
   possible = shipment.possible()
   shipment.colder.budgets = draw_budgets(edit rng, shipment.colder, -1, possible)
   shipment.warmer.budgets = draw_budgets(edit rng, shipment.warmer, 1, possible)
@@ -133,7 +172,7 @@ fn Drawn.with_exact_clocks(self) -> Drawn {
 }
 
 fn Drawn.may_see(self, log: Log, time: Int, zone: Int) -> Bool {
-  @views(log, time).any(view => view.has(zone))
+  log.could_be(is_aboard: true, time: time) and @views(log, time).any(view => view.has(zone))
 }
 
 fn Drawn.is_sure_to_cover(self, log: Log, time: Int) -> Bool {
@@ -146,7 +185,9 @@ fn Drawn.seen(self, zone: Int) -> List<Bool> {
 }
 
 fn Drawn.uncovered(self) -> List<Bool> {
-  List.filled_by(@arrival, time => not @logs.any(log => @is_sure_to_cover(log, time)))
+  List.filled_by(@arrival, time => {
+    @crews(time).any(crew => not crew.any(i => @is_sure_to_cover(@logs[i], time)))
+  })
 }
 
 fn Drawn.hold_lines(self, possible: [List<Int>]) -> List<Text> {
@@ -186,11 +227,27 @@ fn Drawn.names_where(self, is_named: fn(Log) -> Bool) -> List<Text> {
   @listed_logs().filter(is_named).map(log => log.name)
 }
 
-fn Drawn.gap_text(self, start: Int, end: Int) -> Text {
+fn Drawn.covers_alone_or_paired(self, log: Log, time: Int) -> Bool {
+  partners =
+    @logs.filter(other => log.is_taking_over(other, time) or other.is_taking_over(log, time))
+  @is_sure_to_cover(log, time)
+    and (not log.could_be(is_aboard: false, time: time)
+      or partners.any(other => @is_sure_to_cover(other, time)))
+}
+
+fn Drawn.gap_name(self, start: Int, end: Int) -> Text {
+  for time in start..end {
+    if @crews(time).any(crew => crew.is_empty()) { return "gap with no logger aboard" }
+  }
+
   is_visible = @with_exact_clocks().uncovered()[start..end].has(true)
-  var text: Text = if is_visible { "gap in the logs" } else { "gap hidden by clock error" }
+  if is_visible { "gap in the logs" } else { "gap hidden by clock error" }
+}
+
+fn Drawn.gap_text(self, start: Int, end: Int) -> Text {
+  var text = @gap_name(start, end)
   for (word, time) in [("after", start - 1), ("before", end)] {
-    names = @names_where(log => @is_sure_to_cover(log, time))
+    names = @names_where(log => @covers_alone_or_paired(log, time))
     if not names.is_empty() { text += ", {word} {names.join(" and ")}" }
   }
 
@@ -237,30 +294,80 @@ fn Drawn.logger_lines(self) -> List<Text> {
   }
 
   for log in @listed_logs() {
-    if @zone_of(log.first().temperature) != 0 and -log.clock_error < log.first().stamp {
-      lines.push("{log.name} begins out of range, so its excursion may have begun at departure.")
+    aboard = @times_aboard(log)
+    if @zone_of(log.first().temperature) != 0
+        and aboard.any(time => time - log.clock_error < log.first().stamp) {
+      is_late = log.joined is some(joining) and joining.earliest > 0
+      words = if is_late { "when it joined" } else { "at departure" }
+      lines.push("{log.name} begins out of range, so its excursion may have begun {words}.")
     }
 
-    if @zone_of(log.last().temperature) != 0 and @arrival + log.clock_error > log.last().stamp {
-      lines.push("{log.name} ends out of range, so its excursion may have lasted until arrival.")
+    if @zone_of(log.last().temperature) != 0
+        and aboard.any(time => time + log.clock_error >= log.last().stamp) {
+      is_early = log.left is some(leaving) and leaving.latest < @arrival
+      words = if is_early { "until it left" } else { "until arrival" }
+      lines.push("{log.name} ends out of range, so its excursion may have lasted {words}.")
     }
   }
 
   lines
 }
 
+fn Drawn.times_aboard(self, log: Log) -> List<Int> {
+  List.filled_by(@arrival, time => time).filter(time => log.could_be(is_aboard: true, time: time))
+}
+
+fn Drawn.handover_figures(self, handover: Handover, beyond: [Point]) -> Text {
+  out_of_range = beyond.count(point => @zone_of(point.temperature) != 0)
+  "{@time(handover.earliest)} {@time(handover.latest)} {beyond.size} {out_of_range}"
+}
+
+fn Drawn.handover_lines(self) -> List<Text> {
+  if @logs.all(log => log.joined is none and log.left is none) { return [] }
+
+  var lines: List<Text> = ["Handover Earliest Latest Readings beyond Out of range"]
+  for log in @listed_logs() {
+    if log.joined is some(joining) {
+      beyond = log.points.filter(point => point.stamp + log.clock_error < joining.earliest)
+      lines.push("{log.name} joined {@handover_figures(joining, beyond)}")
+    }
+
+    if log.left is some(leaving) {
+      beyond = log.points.filter(point => point.stamp - log.clock_error > leaving.latest)
+      lines.push("{log.name} left {@handover_figures(leaving, beyond)}")
+    }
+  }
+
+  lines
+}
+
+fn Log.may_be_running(self, time: Int) -> Bool {
+  for stamp in time - @clock_error..=time + @clock_error {
+    if @first().stamp <= stamp < @last().stamp { return true }
+  }
+
+  false
+}
+
 fn Drawn.complaint(self, log: Log) -> Text? {
+  if log.joined is some(joining)
+      and log.left is some(leaving)
+      and joining.latest >= leaving.earliest {
+    return "{log.name} has a leg whose latest joining isn't before its earliest leaving"
+  }
+
   if log.listed_size is some(size) and size != log.points.size {
     return "{log.name} is listed with {size} readings, but has {log.points.size}"
   }
 
-  for time in 0..@arrival {
-    for stamp in time - log.clock_error..=time + log.clock_error {
-      if log.first().stamp <= stamp < log.last().stamp { return none }
-    }
+  if not List.filled_by(@arrival, time => log.may_be_running(time)).has(true) {
+    return "{log.name} lies outside the trip, whatever its clock error"
   }
 
-  "{log.name} lies outside the trip, whatever its clock error"
+  aboard = @times_aboard(log)
+  if aboard.is_empty() { return "{log.name} has a leg that lies outside the trip" }
+  if aboard.any(time => log.may_be_running(time)) { return none }
+  "{log.name} lies outside its leg, whatever its clock error"
 }
 
 // The lines of the report have single spaces between their columns. If there's no verdict, there's
@@ -282,5 +389,6 @@ pub fn outcome(shipment: Drawn) -> Outcome {
   if is_held { lines.append(shipment.hold_lines(possible)) }
   lines.append(shipment.history_lines())
   lines.append(shipment.logger_lines())
+  lines.append(shipment.handover_lines())
   Outcome { exit_code: Int(is_held), lines }
 }
