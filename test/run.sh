@@ -15,13 +15,13 @@ awk 'BEGIN {
 }' > a.csv
 cp a.csv b.csv
 
-# Takes the budget for time above 8 °C, and the exit code to expect.
+# Takes the budget for time above 8 °C, the exit code to expect, and any more fields for each logger.
 review() {
   cat > shipment.json <<END
 {"shipment": "year", "departed": "2027-01-01T01:00:00Z", "arrived": "2027-12-31T23:00:00Z",
  "allowed": {"low": 2, "high": 8}, "warmer": [{"budget": "$1"}],
- "loggers": [{"file": "a.csv", "clock_error": "15s", "max_interval": "1m"},
-             {"file": "b.csv", "clock_error": "30s", "max_interval": "1m"}]}
+ "loggers": [{"file": "a.csv", "clock_error": "15s", "max_interval": "1m"$3},
+             {"file": "b.csv", "clock_error": "30s", "max_interval": "1m"$4}]}
 END
   code=0
   "$PROGRAM" shipment.json a.csv b.csv > report || code=$?
@@ -37,6 +37,15 @@ test "$(grep -c 'a.csv, b.csv$' report)" = 8758
 review 583h51m59s 1
 grep -q '^HOLD: year$' report
 grep -q 'MAY BE OVER by 1s$' report
+
+# With a swap at some time on July 1, a.csv alone has 4,343 excursions, each of 30 seconds to 3.5
+# minutes. The other 4,415 depend on b.csv, and so last from no time to 4 minutes.
+review 547h40m30s 0 ', "left": ["2027-07-01T00:00:00Z", "2027-07-02T00:00:00Z"]' \
+  ', "replaces": "a.csv"'
+grep -q '^Total out of range  *36h 11m 30s  *547h 40m 30s$' report
+test "$(grep -c 'a.csv, b.csv$' report)" = 24
+grep -q '^a.csv left .* 263519  *8784$' report
+grep -q '^b.csv joined .* 260640  *8688$' report
 
 rm b.csv
 review 583h52m 2
