@@ -82,7 +82,12 @@ fn Shipment.witnessed_by(self, index: Int, times: [TimeSet], during: Span) -> Ti
   require times.size == @loggers.size, 0 <= index < times.size
 
   logger = @loggers[index]
-  var parts: List<TimeSet> = [times[index].within(logger.leg.surely_aboard(during))]
+  alone = times[index].within(logger.leg.surely_aboard(during))
+
+  // Looking for partners is slow among thousands of loggers.
+  if logger.leg.left is none and logger.leg.replaces is none { return alone }
+
+  var parts: List<TimeSet> = [alone]
   for at, other in @loggers {
     window = logger.swap_with(other) else continue
     parts.push(times[index].intersection(times[at], window.within(during)))
