@@ -6,7 +6,8 @@ part of shipment
 // What a history is steered toward, at every second.
 pub spec type Aim = into(Band) | away_from(Band) | out_of_range | in_range
 
-// The history fits the logs, and none of its clocks ever runs backward.
+// The history fits the logs, and none of its clocks ever runs backward. Each second of a
+// handover's window is judged alone, so a logger may come and go within one.
 pub spec fn is_realistic(shipment: Shipment, history: fn(Int) -> Truth) -> Bool {
   is_possible(shipment, history) and every second in shipment.trip.start..shipment.trip.end - 1 {
     every i in 0..shipment.loggers.size {
@@ -128,49 +129,87 @@ spec fn steered_stamps(shipment: Shipment, aim: Aim, second: Int) -> [Int] {
   shipment.loggers.map(logger => steered_stamp(shipment.profile, aim, logger, second))
 }
 
+// All who may be aboard are, unless none of them can do best and the harmless ones are enough.
+spec fn steered_aboard(shipment: Shipment, aim: Aim, second: Int) -> [Bool] {
+  harmless = harmless_aboard(shipment, aim, second)
+  if not can_do_best(shipment, aim, second) and could_be_aboard(shipment, second, harmless) {
+    harmless
+  } else {
+    shipment.loggers.map(logger => logger.leg.may_be_aboard(second))
+  }
+}
+
+spec fn can_do_best(shipment: Shipment, aim: Aim, second: Int) -> Bool {
+  profile = shipment.profile
+  any logger in shipment.loggers {
+    logger.leg.may_be_aboard(second)
+      and is_best(profile, aim, logger, steered_stamp(profile, aim, logger, second))
+  }
+}
+
+spec fn harmless_aboard(shipment: Shipment, aim: Aim, second: Int) -> [Bool] {
+  profile = shipment.profile
+  shipment.loggers.map(logger => {
+    logger.leg.may_be_aboard(second)
+      and is_harmless(profile, aim, logger, steered_stamp(profile, aim, logger, second))
+  })
+}
+
 pub spec fn steered(shipment: Shipment, aim: Aim, second: Int) -> Truth {
   stamps = steered_stamps(shipment, aim, second)
+  aboard = steered_aboard(shipment, aim, second)
   temperature = coldest(
-    t => fits(shipment, second, Truth { temperature: t, stamps })
+    t => fits(shipment, second, Truth { temperature: t, stamps, aboard })
       and aim.is_met_at(shipment.profile, t)
   )
-    else coldest(t => fits(shipment, second, Truth { temperature: t, stamps }))
+    else coldest(t => fits(shipment, second, Truth { temperature: t, stamps, aboard }))
     else shipment.profile.allowed.low
-  Truth { temperature, stamps }
+  Truth { temperature, stamps, aboard }
 }
 
 proof fn steered_fits(shipment: Shipment, aim: Aim, second: Int) {
   claim fits(shipment, second, steered(shipment, aim, second))
 
-  some_temperature_fits(shipment, second, steered_stamps(shipment, aim, second))
+  some_temperature_fits(
+    shipment,
+    second,
+    steered_stamps(shipment, aim, second),
+    steered_aboard(shipment, aim, second),
+  )
 }
 
-spec fn are_in_bounds(shipment: Shipment, second: Int, stamps: [Int]) -> Bool {
-  stamps.size == shipment.loggers.size and every i, logger in shipment.loggers {
-    second - logger.clock_error <= stamps[i] <= second + logger.clock_error
+spec fn are_in_bounds(shipment: Shipment, second: Int, stamps: [Int], aboard: [Bool]) -> Bool {
+  could_be_aboard(shipment, second, aboard)
+    and stamps.size == shipment.loggers.size
+    and every i, logger in shipment.loggers {
+      second - logger.clock_error <= stamps[i] <= second + logger.clock_error
+    }
+}
+
+// Whatever the clocks show within their bounds, and whoever is aboard, some temperature fits.
+pub proof fn some_temperature_fits(shipment: Shipment, second: Int, stamps: [Int], aboard: [Bool]) {
+  require are_in_bounds(shipment, second, stamps, aboard)
+  claim any temperature: Celsius {
+    fits(shipment, second, Truth { temperature, stamps, aboard })
   }
-}
-
-// Whatever the clocks show within their bounds, some temperature fits.
-pub proof fn some_temperature_fits(shipment: Shipment, second: Int, stamps: [Int]) {
-  require are_in_bounds(shipment, second, stamps)
-  claim any temperature: Celsius { fits(shipment, second, Truth { temperature, stamps }) }
 
   // An interval's low end will do, if it's one that's out of range whenever some logger's is.
   spec allowed = shipment.profile.allowed
   prove every i, logger in shipment.loggers {
     every interval in logger.intervals {
-      if interval.stamps.has(stamps[i])
-          and (not interval.temperatures.meets(allowed)
-            or not any j, other in shipment.loggers { other.rules_out(stamps[j], allowed) }) {
-        fits(shipment, second, Truth { temperature: interval.temperatures.low, stamps })
+      if aboard[i]
+          and interval.stamps.has(stamps[i])
+          and (not interval.temperatures.meets(allowed) or not any j, other in shipment.loggers {
+            aboard[j] and other.rules_out(stamps[j], allowed)
+          }) {
+        fits(shipment, second, Truth { temperature: interval.temperatures.low, stamps, aboard })
       }
     }
   }
 
   // In a gap, anything will.
-  prove if not any i, logger in shipment.loggers { logger.covers(stamps[i]) } {
-    fits(shipment, second, Truth { temperature: allowed.low, stamps })
+  prove if not any i, logger in shipment.loggers { aboard[i] and logger.covers(stamps[i]) } {
+    fits(shipment, second, Truth { temperature: allowed.low, stamps, aboard })
   }
 }
 
@@ -192,28 +231,38 @@ spec fn Aim.belongs_to(self, profile: Profile) -> Bool {
   }
 }
 
-spec fn can_meet(shipment: Shipment, aim: Aim, second: Int, stamps: [Int]) -> Bool {
+spec fn can_meet(shipment: Shipment, aim: Aim, second: Int, stamps: [Int], aboard: [Bool]) -> Bool {
   any temperature: Celsius {
-    fits(shipment, second, Truth { temperature, stamps })
+    fits(shipment, second, Truth { temperature, stamps, aboard })
       and aim.is_met_at(shipment.profile, temperature)
   }
 }
 
-proof fn one_best_stamp_meets(shipment: Shipment, aim: Aim, second: Int, stamps: [Int]) {
-  require are_in_bounds(shipment, second, stamps), aim.belongs_to(shipment.profile)
-  require any i, logger in shipment.loggers { is_best(shipment.profile, aim, logger, stamps[i]) }
-  claim can_meet(shipment, aim, second, stamps)
+proof fn one_best_stamp_meets(
+  shipment: Shipment,
+  aim: Aim,
+  second: Int,
+  stamps: [Int],
+  aboard: [Bool],
+) {
+  require are_in_bounds(shipment, second, stamps, aboard), aim.belongs_to(shipment.profile)
+  require any i, logger in shipment.loggers {
+    aboard[i] and is_best(shipment.profile, aim, logger, stamps[i])
+  }
+
+  claim can_meet(shipment, aim, second, stamps, aboard)
 
   // The coldest temperature that the interval shares with the band will do.
   prove every i, logger in shipment.loggers {
     every band in shipment.profile.bands {
       every interval in logger.intervals {
-        if aim.seeks(band)
+        if aboard[i]
+            and aim.seeks(band)
             and interval.stamps.has(stamps[i])
             and interval.temperatures.meets(band.range) {
           temperature = max(interval.temperatures.low, band.range.low)
           band.range.has(temperature)
-            and fits(shipment, second, Truth { temperature, stamps })
+            and fits(shipment, second, Truth { temperature, stamps, aboard })
             and aim.is_met_at(shipment.profile, temperature)
         }
       }
@@ -221,13 +270,25 @@ proof fn one_best_stamp_meets(shipment: Shipment, aim: Aim, second: Int, stamps:
   }
 }
 
-proof fn harmless_stamps_meet(shipment: Shipment, aim: Aim, second: Int, stamps: [Int]) {
-  require are_in_bounds(shipment, second, stamps), aim.belongs_to(shipment.profile)
+proof fn harmless_stamps_meet(
+  shipment: Shipment,
+  aim: Aim,
+  second: Int,
+  stamps: [Int],
+  aboard: [Bool],
+) {
+  require are_in_bounds(shipment, second, stamps, aboard), aim.belongs_to(shipment.profile)
   require every i, logger in shipment.loggers {
-    is_harmless(shipment.profile, aim, logger, stamps[i])
+    if aboard[i] { is_harmless(shipment.profile, aim, logger, stamps[i]) }
   }
 
-  claim can_meet(shipment, aim, second, stamps)
+  claim can_meet(shipment, aim, second, stamps, aboard)
+}
+
+proof fn harmless_loggers_are_enough(shipment: Shipment, aim: Aim, second: Int) {
+  require aim.belongs_to(shipment.profile), aim.may_be_met(shipment, second)
+  require not can_do_best(shipment, aim, second)
+  claim could_be_aboard(shipment, second, harmless_aboard(shipment, aim, second))
 }
 
 proof fn aim_is_met(shipment: Shipment, aim: Aim, second: Int) {
@@ -236,15 +297,17 @@ proof fn aim_is_met(shipment: Shipment, aim: Aim, second: Int) {
     == aim.may_be_met(shipment, second)
 
   spec stamps = steered_stamps(shipment, aim, second)
+  spec aboard = steered_aboard(shipment, aim, second)
   spec truth = steered(shipment, aim, second)
   steered_fits(shipment, aim, second)
   truth_is_bounded(shipment, second, truth)
   if aim.may_be_met(shipment, second) {
-    prove are_in_bounds(shipment, second, stamps)
-    if any i, logger in shipment.loggers { is_best(shipment.profile, aim, logger, stamps[i]) } {
-      one_best_stamp_meets(shipment, aim, second, stamps)
+    prove are_in_bounds(shipment, second, stamps, aboard)
+    if can_do_best(shipment, aim, second) {
+      one_best_stamp_meets(shipment, aim, second, stamps, aboard)
     } else {
-      harmless_stamps_meet(shipment, aim, second, stamps)
+      harmless_loggers_are_enough(shipment, aim, second)
+      harmless_stamps_meet(shipment, aim, second, stamps, aboard)
     }
 
     prove aim.is_met_at(shipment.profile, truth.temperature)

@@ -1,26 +1,40 @@
 // What an assessment promises about the shipment's real history, which nobody knows.
 part of shipment
 
-// The truth about one second: the temperature, and what each logger's clock showed.
-pub spec data Truth { temperature: Celsius, stamps: List<Int> }
+// The truth about one second: the temperature, and for each logger, what its clock showed and
+// whether it was aboard.
+pub spec data Truth { temperature: Celsius, stamps: List<Int>, aboard: List<Bool> }
 
-// Says whether the logs and the clock bounds leave room for this truth.
+// Says whether the legs and the swaps leave room for just these loggers to be aboard.
+pub spec fn could_be_aboard(shipment: Shipment, second: Int, aboard: [Bool]) -> Bool {
+  aboard.size == shipment.loggers.size and every i, logger in shipment.loggers {
+    if aboard[i] {
+      logger.leg.may_be_aboard(second)
+    } else {
+      not logger.leg.must_be_aboard(second) and every j, other in shipment.loggers {
+        if logger.is_swapping_with(other, second) { aboard[j] }
+      }
+    }
+  }
+}
+
+// Says whether the logs, the legs and the clock bounds leave room for this truth.
 pub spec fn fits(shipment: Shipment, second: Int, truth: Truth) -> Bool {
-  Truth { temperature, stamps } = truth
+  Truth { temperature, stamps, aboard } = truth
   loggers = shipment.loggers
   allowed = shipment.profile.allowed
-  if stamps.size != loggers.size { return false }
+  if stamps.size != loggers.size or not could_be_aboard(shipment, second, aboard) { return false }
 
   clocks_are_in_bounds = every i, logger in loggers {
     second - logger.clock_error <= stamps[i] <= second + logger.clock_error
   }
 
-  is_covered = any i, logger in loggers { logger.covers(stamps[i]) }
+  is_covered = any i, logger in loggers { aboard[i] and logger.covers(stamps[i]) }
   is_shown = any i, logger in loggers {
-    logger.shows(stamps[i], Range { low: temperature, high: temperature })
+    aboard[i] and logger.shows(stamps[i], Range { low: temperature, high: temperature })
   }
 
-  is_seen_out = any i, logger in loggers { logger.rules_out(stamps[i], allowed) }
+  is_seen_out = any i, logger in loggers { aboard[i] and logger.rules_out(stamps[i], allowed) }
 
   clocks_are_in_bounds
     and (is_shown or not is_covered)
@@ -72,8 +86,8 @@ pub proof fn nothing_over_budget_is_released(shipment: Shipment, history: fn(Int
   real_time_is_within_the_bounds(shipment, history)
 }
 
-// A reading in a band is charged to it if any clock error could put it in the trip, whatever the
-// other readings and the other loggers say.
+// A reading in a band is charged to it if any clock error could put it in the trip while its logger
+// may be aboard, whatever the other readings and the other loggers say.
 pub proof fn no_reading_is_excused(
   shipment: Shipment,
   logger: Logger,
@@ -82,13 +96,14 @@ pub proof fn no_reading_is_excused(
 ) {
   require shipment.loggers.has(logger), is_log(readings)
   require logger.has_log(readings, shipment.profile.allowed)
-  require 0 <= at < readings.size, shipment.trip.start < shipment.trip.end
+  require 0 <= at < readings.size
 
+  spec aboard = logger.leg.maybe_aboard(shipment.trip)
   spec stamp = readings[at].stamp
-  spec earliest = shipment.trip.start - logger.clock_error
-  spec latest = shipment.trip.end + logger.clock_error
+  spec earliest = aboard.start - logger.clock_error
+  spec latest = aboard.end + logger.clock_error
 
-  require earliest <= stamp <= latest
+  require aboard.start < aboard.end, earliest <= stamp <= latest
 
   claim every charge in shipment.assess().charges {
     if charge.band.range.has(readings[at].temperature) { charge.spent.most > 0 }
@@ -96,7 +111,7 @@ pub proof fn no_reading_is_excused(
 
   // This stamp is in the interval or the silence that starts or ends with the reading.
   spec beside = if stamp == earliest { stamp } else { stamp - 1 }
-  spec second = min(max(beside, shipment.trip.start), shipment.trip.end - 1)
+  spec second = min(max(beside, aboard.start), aboard.end - 1)
   prove every band in shipment.profile.bands {
     if band.range.has(readings[at].temperature) {
       logger.shows(beside, band.range) and shipment.may_be_in(second, band)
@@ -113,8 +128,8 @@ spec fn is_in_or_past(temperature: Celsius, band: Band, allowed: Range) -> Bool 
     or temperature <= band.range.high < allowed.low
 }
 
-// Each second that could lie before a log's first reading or after its last is charged to that
-// reading's band and to the nearer ones, whatever the other loggers say.
+// Each second that could lie before a log's first reading or after its last, while its logger may
+// be aboard, is charged to that reading's band and to the nearer ones, whatever the others say.
 pub proof fn no_excursion_is_cut_off(shipment: Shipment, logger: Logger, readings: [Reading]) {
   require shipment.loggers.has(logger), is_log(readings)
   require logger.has_log(readings, shipment.profile.allowed)
@@ -125,14 +140,16 @@ pub proof fn no_excursion_is_cut_off(shipment: Shipment, logger: Logger, reading
 
   claim every charge in shipment.assess().charges {
     charge.spent.most >= shipment.trip.each_second().count(second => {
-      (second - logger.clock_error < first.stamp
-          and is_in_or_past(first.temperature, charge.band, allowed))
-        or (second + logger.clock_error >= last.stamp
-          and is_in_or_past(last.temperature, charge.band, allowed))
+      logger.leg.may_be_aboard(second)
+        and ((second - logger.clock_error < first.stamp
+            and is_in_or_past(first.temperature, charge.band, allowed))
+          or (second + logger.clock_error >= last.stamp
+            and is_in_or_past(last.temperature, charge.band, allowed)))
     })
   } by {
     prove every second: Int {
-      if second - logger.clock_error < first.stamp
+      if logger.leg.may_be_aboard(second)
+          and second - logger.clock_error < first.stamp
           and is_in_or_past(first.temperature, charge.band, allowed) {
         logger.shows(second - logger.clock_error, charge.band.range)
           and shipment.may_be_in(second, charge.band)
@@ -140,7 +157,8 @@ pub proof fn no_excursion_is_cut_off(shipment: Shipment, logger: Logger, reading
     }
 
     prove every second: Int {
-      if second + logger.clock_error >= last.stamp
+      if logger.leg.may_be_aboard(second)
+          and second + logger.clock_error >= last.stamp
           and is_in_or_past(last.temperature, charge.band, allowed) {
         logger.shows(second + logger.clock_error, charge.band.range)
           and shipment.may_be_in(second, charge.band)

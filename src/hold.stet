@@ -7,14 +7,16 @@ pub data Reason { charge: Charge, readings: Int, gaps: Int, clock_error: Int }
 
 pub data Hold { reasons: List<Reason>, is_decided_by_clock_error: Bool }
 
-// "As stamped" takes every stamp to be right.
+// "As stamped" takes every stamp to be right, and keeps the handovers' windows as given.
 spec fn is_logged_in(shipment: Shipment, second: Int, band: Band) -> Bool {
-  any logger in shipment.loggers { logger.shows(second, band.range) }
+  any logger in shipment.loggers {
+    logger.leg.may_be_aboard(second) and logger.shows(second, band.range)
+  }
 }
 
 spec fn is_charged_as_stamped(shipment: Shipment, second: Int, band: Band) -> Bool {
   is_logged_in(shipment, second, band)
-    or not any logger in shipment.loggers { logger.covers(second) }
+    or not shipment.has_witness(second, logger => logger.covers(second))
 }
 
 spec fn time_logged_in(shipment: Shipment, band: Band) -> Int {
@@ -75,6 +77,8 @@ proof fn exact_clocks_charge_as_stamped(shipment: Shipment, exact: Shipment, ban
   require every i, logger in exact.loggers {
     logger.clock_error == 0
       and logger.max_interval == shipment.loggers[i].max_interval
+      and logger.name == shipment.loggers[i].name
+      and logger.leg == shipment.loggers[i].leg
       and logger.first == shipment.loggers[i].first
       and logger.intervals == shipment.loggers[i].intervals
       and logger.last == shipment.loggers[i].last

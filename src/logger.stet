@@ -104,6 +104,8 @@ pub fn Logger.new(
 ) -> Logger {
   require readings.size >= 2
   claim result.has_log(readings, allowed)
+  claim result.name == name and identical(result.leg, leg)
+  claim result.clock_error == clock_error and result.max_interval == max_interval
 
   Logger {
     name,

@@ -75,11 +75,30 @@ pub spec fn Shipment.most_time_in(self, band: Band) -> Int {
 // `times` has the seconds at which each log says something. Returns, for each logger, those at
 // which it's a witness to that.
 fn Shipment.witnessed(self, times: [TimeSet], during: Span) -> List<TimeSet> {
+  require times.size == @loggers.size
+  claim result.size == @loggers.size and every index, set in result {
+    every second: Int {
+      set.has(second) == (during.has(second) and @is_witness_in(index, times, second))
+    }
+  }
+
   List.filled_by(@loggers.size, index => @witnessed_by(index, times, during))
+}
+
+spec fn Shipment.is_witness_in(self, index: Int, times: [TimeSet], second: Int) -> Bool {
+  times.size == @loggers.size
+    and 0 <= index < times.size
+    and times[index].has(second)
+    and (@loggers[index].leg.must_be_aboard(second) or any at, other in @loggers {
+      @loggers[index].is_swapping_with(other, second) and times[at].has(second)
+    })
 }
 
 fn Shipment.witnessed_by(self, index: Int, times: [TimeSet], during: Span) -> TimeSet {
   require times.size == @loggers.size, 0 <= index < times.size
+  claim every second: Int {
+    result.has(second) == (during.has(second) and @is_witness_in(index, times, second))
+  }
 
   logger = @loggers[index]
   alone = times[index].within(logger.leg.surely_aboard(during))
@@ -87,13 +106,22 @@ fn Shipment.witnessed_by(self, index: Int, times: [TimeSet], during: Span) -> Ti
   // Looking for partners is slow among thousands of loggers.
   if logger.leg.left is none and logger.leg.replaces is none { return alone }
 
-  var parts: List<TimeSet> = [alone]
+  var paired = List<TimeSet>()
   for at, other in @loggers {
+    invariant every second: Int {
+      is_paired = any i in 0..at {
+        logger.is_swapping_with(@loggers[i], second) and times[i].has(second)
+      }
+
+      (during.has(second) and times[index].has(second) and is_paired)
+        == any set in paired { set.has(second) }
+    }
+
     window = logger.swap_with(other) else continue
-    parts.push(times[index].intersection(times[at], window.within(during)))
+    paired.push(times[index].intersection(times[at], window.within(during)))
   }
 
-  TimeSet.union_of(parts)
+  alone.union(TimeSet.union_of(paired))
 }
 
 // Returns the seconds that each logger covers, whatever the clock errors and handover times.
@@ -112,6 +140,10 @@ pub fn Shipment.gaps(self) -> TimeSet {
 
 // Returns the seconds of the trip at which no logger or swapping pair is surely aboard.
 pub fn Shipment.unattended(self) -> TimeSet {
+  claim every second: Int {
+    result.has(second) == (@trip.has(second) and not @has_witness(second, _ => true))
+  }
+
   whole_trip = List.filled(@loggers.size, TimeSet.of([@trip]))
   TimeSet.union_of(@witnessed(whole_trip, @trip)).complement(@trip)
 }

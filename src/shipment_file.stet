@@ -260,9 +260,9 @@ fn check_log(log: Log, entry: LoggerEntry, trip: Span) {
 fn check_leg(logger: Logger, trip: Span) {
   claim succeeds == may_have_traveled(logger, trip)
 
-  if logger.leg.maybe_aboard(trip).seconds() == 0 {
-    fail DescriptionError.never_aboard(logger.name)
-  }
+  aboard = logger.leg.maybe_aboard(trip)
+  if aboard.seconds() == 0 { fail DescriptionError.never_aboard(logger.name) }
+  prove aboard.has(aboard.start) and logger.leg.may_be_aboard(aboard.start)
 
   error = logger.clock_error
   if (logger.leg.joined is some(joining) and logger.last.stamp + error <= joining.earliest)
