@@ -1,6 +1,7 @@
 // Joins a shipment's logs into one history, charges it to the budgets and gives the verdict.
-part guarantees, extremes
+part guarantees, extremes, handovers
 
+import ./leg { Window }
 import ./logger { Logger, Reading, is_log }
 import ./profile { Band, Celsius, Profile, Range, coldest }
 import ./spans { Span, TimeSet }

@@ -1,4 +1,4 @@
-import ./leg { Leg, Window }
+import ./leg { Leg }
 import ./logger { Reading }
 import ./profile { Celsius, Step }
 
