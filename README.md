@@ -1,6 +1,6 @@
 # Shipment Excursion Budgeter
 
-`excursions` joins the temperature logs that traveled with a shipment of medicine, charges its time out of range to its stability budgets, and says whether to release or hold it. It holds the shipment if any clock error within the stated bounds could put it over a budget.
+`excursions` joins the temperature logs that traveled with a shipment of medicine, charges its time out of range to its stability budgets, and says whether to release or hold it. It holds the shipment if any clock error and handover times within the stated bounds could put it over a budget.
 
     stet build
     tmp/main example/shipment.json example/*.csv
@@ -45,7 +45,7 @@ The shipment file is JSON, like [example/shipment.json](example/shipment.json).
 | `departed`, `arrived` | The true start and end of the trip. All the time between has to be accounted for. |
 | `allowed` | `low` and `high` in °C. Both ends are allowed. |
 | `colder`, `warmer` | The bands, in order outward from the allowed range. Each has a `budget`, and reaches `down_to` or `up_to` a temperature, which it includes. The last may leave that out, and then has no end. Anything beyond the bands has a budget of zero. |
-| `loggers` | For each log: its `file` name, without the folder; its `clock_error`, the most its clock may be off either way; and its `max_interval`, the longest wait between two readings that still counts as covered. It may also give `readings`, a whole number of at least 2. The log is then refused unless it has just that many, counting those outside the trip. |
+| `loggers` | For each log: its `file` name, without the folder; its `clock_error`, the most its clock may be off either way; and its `max_interval`, the longest wait between two readings that still counts as covered. It may also give `readings`, a whole number of at least 2. The log is then refused unless it has just that many, counting those outside the trip. For `joined`, `left` and `replaces`, see [Legs and swaps](#legs-and-swaps). |
 
 Each log is a CSV file with the columns `time` and `celsius`, like [example/truck.csv](example/truck.csv). A log is refused if any other column's name contains "celsius", in any case, since that may be a second probe.
 
@@ -62,9 +62,39 @@ Times have a zone, as in `2027-01-04T08:00:00Z` or `2027-01-04 09:00:00+01:00`. 
 - **A log that ends out of range** hasn't shown that the excursion ended. It covers none of the later time, and all of that time counts toward the most of the last reading's band and of each band nearer the allowed range, whatever the other loggers show. The same goes for the time before a first reading that's out of range. A first or last reading that's in range carries nothing on.
 - **The verdict** is release when every band's most is within its budget. Each band's most is its own worst case, so the bands needn't add up to the total, which counts each second once.
 
+## Legs and swaps
+
+If a logger ran before or after its leg, say when it traveled, and leave its file as it is:
+
+```json
+"loggers": [
+  {"file": "truck.csv", "clock_error": "5m", "max_interval": "15m",
+   "joined": "2027-01-04T07:50:00Z", "left": ["2027-01-04T10:20:00Z", "2027-01-04T10:30:00Z"]},
+  {"file": "air.csv", "clock_error": "2m", "max_interval": "15m", "replaces": "truck.csv"}
+]
+```
+
+`joined` and `left` are each a true time, which clock error doesn't move, or a window `[earliest, latest]`. They may lie outside the trip, and a missing one means no limit on that side.
+
+- **A logger may be aboard** from its earliest joining up to its latest leaving. What it shows is charged only then, including its silences and the time beyond an end that's out of range.
+- **It's surely aboard** from its latest joining up to its earliest leaving. Only then does it, by itself, cover time or show that the shipment was certainly out of range.
+- **No reading is dropped.** An interval that straddles the end of a leg counts for the part inside.
+- **`replaces`,** in place of `joined`, names a logger whose leaving was this one's joining. At least one of the two is aboard all through that window. So a second there is covered if both logs surely cover it, and certainly out of range if both say so. Swaps may chain, and several loggers may replace one.
+
+If any of these fields is given, the report ends with a table of handovers. Each row counts the readings that lie before the earliest joining or after the latest leaving whatever the clock error, even outside the trip, and how many of those are out of range.
+
+These are refused:
+
+- Any other form of these fields, such as null or a reversed window.
+- `replaces` beside `joined`, or naming a logger that isn't listed or has no `left`.
+- A leg whose latest joining isn't before its earliest leaving, or on which the logger can't be aboard during the trip.
+- A log whose last stamp plus its clock error is at or before its earliest joining, or whose first stamp minus its clock error is at or after its latest leaving.
+
 ## Limits
 
-- **A warm handover is charged heavily.** A logger that's stopped on a warm dock is charged until arrival, and one that's started there is charged from departure, even if another logger was in range all that time.
+- **Each second of a handover's window is judged alone,** as with drifting clocks. The worst case may have a logger aboard at one second, off at the next and then aboard again. So a most can be higher, and a least lower, than any single handover time would give, and that can decide a hold. A narrower window helps.
+- **Legs are taken on trust.** A leg that's stated too short can leave out a real excursion, if another logger covers that time. The table of handovers shows how many readings were left out.
+- **Without a leg, a logger counts as aboard for the whole trip.** One that waited in a depot's fridge can then cover a real gap. One that's stopped on a warm dock is charged until arrival, and one that's started there is charged from departure, even if another logger was in range all that time.
 - **Without `readings`, a log that's cut at the end of a line can't be seen.** It passes for a shorter log, so an excursion in the lost part is missed if another logger covers that time.
 - **Other columns are ignored,** unless their names contain "celsius". So a second probe under a name such as `probe2` or `fahrenheit` goes unseen, and so does the 9 of `8,9` if it lands in a named column.
 
@@ -72,28 +102,32 @@ Times have a zone, as in `2027-01-04T08:00:00Z` or `2027-01-04 09:00:00+01:00`. 
 
 ### Proved
 
-The proofs are about runs that finish, and count time in whole seconds. A history *fits* the logs if it keeps to the rules above, which `fits` in [src/guarantees.stet](src/guarantees.stet) states exactly. Nothing can prove that the real history does: a clock may be worse than stated, or a spike may fall between two readings.
+The proofs are about runs that finish, and count time in whole seconds. A history *fits* the logs if it keeps to the rules above, which `fits` in [src/guarantees.stet](src/guarantees.stet) states exactly. Nothing can prove that the real history does: a clock may be worse than stated, a leg may be misstated, or a spike may fall between two readings.
 
-**No release is unsafe** ([src/guarantees.stet](src/guarantees.stet), [src/shipment.stet](src/shipment.stet)).
+**No release is unsafe** ([src/guarantees.stet](src/guarantees.stet), [src/handovers.stet](src/handovers.stet), [src/shipment.stet](src/shipment.stet)).
 
 - In every history that fits, a released shipment is within every budget, whatever the clocks did within their bounds, and whatever the temperature was while no logger covered it.
+- Those histories include any handover times within the windows, so long as no logger left before its replacement joined.
 - In every history that fits, the time in each band and the total out of range are between the least and the most.
-- A band's most is exactly the number of seconds of the trip at which some clock error leaves a gap or has a log show that band. So no second is charged to it twice, and no logger excuses what another shows.
-- If some clock error could put a reading in a band inside the trip, or on either end of it, that band's most is above zero.
-- If a log begins or ends out of range, the most of that reading's band, and of each band nearer the allowed range, is at least the time in the trip that some clock error puts beyond that end.
+- A band's most is exactly the number of seconds of the trip at which some clock error and handover times leave a gap, or have a logger that's aboard show that band. So no second is charged to it twice, and no logger excuses what another shows.
+- If some clock error could put a reading in a band inside the part of the trip when its logger may be aboard, or on either end of that part, that band's most is above zero.
+- If a log begins or ends out of range, the most of that reading's band, and of each band nearer the allowed range, is at least the time in the trip that some clock error puts beyond that end while the logger may be aboard.
+- A second at which a logger can't be aboard is covered and charged just as if that logger weren't listed.
+- With no legs, each log counts by itself at every second.
 
 **No hold is needless** ([src/extremes.stet](src/extremes.stet)).
 
 - Some history always fits, so the promises above are never empty.
-- A shipment is held only if some history that fits is over a budget, with clocks that never run backward. Those clocks may stand still or jump ahead within their bounds, and the temperature may jump too.
+- A shipment is held only if some history that fits is over a budget, with clocks that never run backward. Those clocks may stand still or jump ahead within their bounds, and the temperature may jump too. Inside a handover's window, a logger may come and go more than once.
 - Such a history reaches each least and each most. The one exception is the total's most under a profile that allows every temperature, where gaps are still counted.
 - A log whose readings are all allowed shows no band.
 
 **The shipment is the one in the files,** starting from their decoded fields and rows ([src/shipment_file.stet](src/shipment_file.stet), [src/profile.stet](src/profile.stet), [src/logger.stet](src/logger.stet)).
 
 - The trip and the allowed range are as given. Each band has the edges and the budget that were given for it, and what lies beyond has a budget of zero. Every temperature is either allowed or in exactly one band.
-- The logs are exactly those that are listed, and each has the clock error and the longest interval that are listed under its name.
+- The logs are exactly those that are listed, and each has the clock error, the longest interval and the leg that are listed under its name. A replacement joins in the window in which the other logger left.
 - Each log has a reading that its clock error could put after departure, and one that it could put before arrival. If a number of readings is listed for it, it has that many.
+- Each logger may be aboard at some second of the trip. Its clock error could put its last reading after its earliest joining, and its first before its latest leaving.
 - A log that's accepted has at least two readings, in rising order, and ends with a line break. Its intervals run from each reading to the next, and hold just the temperatures between the two. Beyond an end, it shows just those between that reading and the allowed range, or none if the reading is allowed.
 
 **The report agrees with the verdict** ([src/main.stet](src/main.stet), [src/hold.stet](src/hold.stet), [src/history.stet](src/history.stet)).
@@ -106,8 +140,8 @@ The last two stop at the figures. Putting those into the report's tables is only
 
 ### Only tested
 
-- **From the text of the files to the whole report.** Drawn shipments, with up to four loggers and six bands, are run through the command and compared with a model that shares no code with it ([src/model.tests](src/model.tests)). This is what checks decoding JSON, CSV, times and temperatures, that no row is lost, that a log gets its own file's name, and that sound files are accepted. It also checks the report's words and figures, the history's order, the loggers that it names, whether a gap is called hidden, and the lines that say a log begins or ends out of range.
-- **That `fits` says what this page says.** That model checks it, and so does a test that tries every pair of clocks on tiny shipments.
+- **From the text of the files to the whole report.** Drawn shipments, with up to four loggers and six bands, with and without legs and swaps, are run through the command and compared with a model that shares no code with it ([src/model.tests](src/model.tests)). This is what checks decoding JSON, CSV, times and temperatures, that no row is lost, that a log gets its own file's name, and that sound files are accepted. It also checks the report's words and figures, the history's order, the loggers that it names, what a gap is called, the lines that say a log begins or ends out of range, and the table of handovers with its counts.
+- **That `fits` says what this page says.** That model checks it, and so does a test that tries every pair of clocks on tiny shipments with no legs.
 - **Which files are refused,** beyond the rules above. Samples are cut or damaged at every byte, and read from a failing disk. A second column of Celsius is tried under drawn names. Damage that leaves a sound file can't be seen, such as a changed digit, a decimal comma that spills into a named column, or a log with no `readings` that's cut at the end of a line.
 - **The built program,** on a million readings (test/run.sh).
 
