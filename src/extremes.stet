@@ -302,15 +302,12 @@ proof fn aim_is_met(shipment: Shipment, aim: Aim, second: Int) {
   steered_fits(shipment, aim, second)
   truth_is_bounded(shipment, second, truth)
   if aim.may_be_met(shipment, second) {
-    prove are_in_bounds(shipment, second, stamps, aboard)
     if can_do_best(shipment, aim, second) {
       one_best_stamp_meets(shipment, aim, second, stamps, aboard)
     } else {
       harmless_loggers_are_enough(shipment, aim, second)
       harmless_stamps_meet(shipment, aim, second, stamps, aboard)
     }
-
-    prove aim.is_met_at(shipment.profile, truth.temperature)
   }
 }
 
