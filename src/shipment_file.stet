@@ -289,6 +289,27 @@ fn joining_of(entry: LoggerEntry, entries: [LoggerEntry]) -> Window? {
   left.window()
 }
 
+fn logger_of(log: Log, entries: [LoggerEntry], allowed: Range) -> Logger {
+  proved require every i, a in entries {
+    every j, b in entries {
+      if a.file == b.file { i == j }
+    }
+  }
+
+  claim if succeeds { is_made_from(result, log, entries, allowed) }
+
+  entry = entries.first_where(entry => entry.file == log.file)
+    else fail DescriptionError.not_listed(log.file)
+  Logger(
+    log.file,
+    entry.clock_error.seconds,
+    entry.max_interval.seconds,
+    log.readings,
+    allowed,
+    leg_of(entry, entries),
+  )
+}
+
 fn pair_up(entries: [LoggerEntry], logs: [Log], allowed: Range) -> List<Logger> {
   claim succeeds
     == (match_up(entries, logs) and every entry in entries { gives_a_leg(entry, entries) })
@@ -302,25 +323,7 @@ fn pair_up(entries: [LoggerEntry], logs: [Log], allowed: Range) -> List<Logger> 
     if given > 1 { fail DescriptionError.given_twice(file) }
   }
 
-  loggers = logs.map(log => {
-    entry = entries.first_where(entry => entry.file == log.file)
-      else fail DescriptionError.not_listed(log.file)
-    Logger(
-      log.file,
-      entry.clock_error.seconds,
-      entry.max_interval.seconds,
-      log.readings,
-      allowed,
-      leg_of(entry, entries),
-    )
-  })
-
-  prove every i, a in entries {
-    every j, b in entries {
-      if a.file == b.file { i == j }
-    }
-  }
-
+  loggers = logs.map(log => logger_of(log, entries, allowed))
   prove every i, log in logs { is_made_from(loggers[i], log, entries, allowed) }
   loggers.sorted_by(logger => (logger.first.stamp, logger.name[..]))
 }
