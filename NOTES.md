@@ -1,11 +1,11 @@
 # Notes
 
 ## Open questions about the spec
-None.
+- Should a gap be able to hold a shipment whose `ambient` lies inside the allowed range? SPEC.md says that uncovered time is never assumed safe, but such an `ambient` spares every band, so a gap of any length is released. The program takes the reviewer's word there, as it does for any other `ambient`, and still shows the gap in the total and the history.
 
 ## Rules that must always hold
 1. A shipment is never released if any clock error and handover times within the stated bounds could put it over a budget.
-2. Time that no logger covered, or that might be hiding at a handover, is never assumed safe.
+2. Time that no logger covered, or that might be hiding at a handover, is never assumed safe. It's always in the total and the history, and only the reviewer's `ambient` can spare a band from it.
 3. Loggers that ran side by side never charge a budget twice for the same minutes.
 4. An excursion that one logger saw while it may have been aboard is never excused by another logger, and no temperature outside the allowed range is free.
 5. What was really spent is never below the least or above the most that's reported.
@@ -14,11 +14,14 @@ None.
 8. A log that can't be from this trip or from its logger's leg, or has more or fewer readings than are listed for it, gets no verdict.
 9. A logger neither covers nor charges time when it can't be aboard.
 10. A shipment with no `joined`, `left` or `replaces` gets the answer that it would if there were no legs.
+11. Giving `ambient` never raises a band's most, and never changes its least. What a log shows is charged even beyond it.
+12. A shipment without `ambient` has each gap charged to every band.
 
 ## Other rules that a user would notice
 - A clock may drift: it may be off by a different amount at each moment, within its bound. So each excursion may be longer than logged by twice the bound.
 - Each budget is for the time in its own band alone. Time in a far band doesn't spend a nearer band's budget.
 - When loggers side by side show different bands, the time counts toward the most of each band, toward the least of neither, and once in the total.
+- A hold has its line on how gaps are charged whenever the trip may have a gap, even if `ambient` spares every band that it's held for.
 - A leg or a window includes its first second and not its last, so a logger that left at 08:30 and one that joined at 08:30 leave no gap and share no second.
 - Only `replaces` makes a swap. Two loggers that just give the same window may both be off the shipment in it.
 - A gap is called "gap with no logger aboard", ahead of its other names, if at any second of it no logger or swapping pair is surely aboard. "After" and "before" name both loggers of a pair that covers the neighboring second, each once, in the order of the table of loggers.
