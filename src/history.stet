@@ -1,9 +1,9 @@
-// Lists each stretch of the trip that's charged to a budget, with the loggers to look at.
+// Lists each stretch of the trip that may be a gap or an excursion, with the loggers to look at.
 import ./profile { Band }
 import ./shipment { Shipment }
 import ./spans { Span, TimeSet }
 
-// A gap has no band, since it's charged to all of them.
+// A gap has no band, since it's listed once, whichever bands it's charged to.
 pub data Event { span: Span, band: Band?, description: Text }
 
 pub spec fn lists(events: [Event], band: Band?, second: Int) -> Bool {

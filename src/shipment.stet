@@ -6,8 +6,13 @@ import ./logger { Logger, Reading, is_log }
 import ./profile { Band, Celsius, Profile, Range, coldest }
 import ./spans { Span, TimeSet }
 
-// The trip is in true time, from departure to arrival.
-pub data Shipment { name: Text, trip: Span, profile: Profile, loggers: List<Logger> }
+pub data Shipment {
+  name: Text,
+  trip: Span,  // in true time, from departure to arrival
+  profile: Profile,
+  ambient: Range? = none,  // how cold and how warm the surroundings got, if the reviewer says
+  loggers: List<Logger>,
+}
 
 // Bounds on a number of seconds.
 pub data Spent { least: Int, most: Int }
@@ -45,9 +50,16 @@ pub spec fn Shipment.may_show(self, second: Int, range: Range) -> Bool {
   any logger in @loggers { logger.may_show(second, range) }
 }
 
-// With no logger, the shipment may be at any temperature.
+// It's a colder band that lies wholly below the ambient temperatures, or a warmer one wholly above.
+pub spec fn Shipment.spares(self, band: Band) -> Bool {
+  ambient = @ambient else return false
+  (band.range.high < @profile.allowed.low and band.range.high < ambient.low)
+    or (band.range.low > @profile.allowed.high and band.range.low > ambient.high)
+}
+
+// With no logger, the shipment may be in any band that isn't spared.
 pub spec fn Shipment.may_be_in(self, second: Int, band: Band) -> Bool {
-  @may_be_uncovered(second) or @may_show(second, band.range)
+  (@may_be_uncovered(second) and not @spares(band)) or @may_show(second, band.range)
 }
 
 pub spec fn Shipment.may_be_out(self, second: Int) -> Bool {
@@ -177,6 +189,16 @@ fn Shipment.surely_out(self) -> TimeSet {
   TimeSet.union_of(@witnessed(logged, @trip))
 }
 
+// In a gap, the product may pass through all that's between the allowed range and its surroundings.
+fn Shipment.can_gap_reach(self, band: Band) -> Bool {
+  claim result == not @spares(band)
+
+  ambient = @ambient else return true
+  allowed = @profile.allowed
+  reach = Range { low: min(allowed.low, ambient.low), high: max(allowed.high, ambient.high) }
+  reach.meets(band.range)
+}
+
 fn Shipment.charge(self, band: Band) -> Charge {
   claim result.band == band
   claim result.spent.least == @least_time_in(band)
@@ -184,8 +206,9 @@ fn Shipment.charge(self, band: Band) -> Charge {
 
   elsewhere = @excursions_in_any(@profile.bands.filter(other => other != band))
   least = @surely_out().without(elsewhere, @trip).seconds_in(@trip)
-  most = @excursions(band.range).union(@gaps()).seconds_in(@trip)
-  Charge { band, spent: Spent { least, most } }
+  shown = @excursions(band.range)
+  charged = if @can_gap_reach(band) { shown.union(@gaps()) } else { shown }
+  Charge { band, spent: Spent { least, most: charged.seconds_in(@trip) } }
 }
 
 fn Shipment.total(self) -> Spent {

@@ -13,10 +13,10 @@ fn logger(start: Int, clock_error: Size, temperatures: [Celsius]) -> Logger {
 }
 
 // The bands are below 2, from 8 to 15 and above 15, and all have the same budget.
-fn assessed(arrival: Int, budget: Size, loggers: [Logger]) -> Assessment {
+fn assessed(arrival: Int, budget: Size, loggers: [Logger], ambient: Range? = none) -> Assessment {
   endless = Step { edge: none, budget }
   profile = Profile(2, 8, [endless], [Step { edge: 15, budget }, endless])
-  Shipment { name: "s", trip: Span { start: 0, end: arrival }, profile, loggers }.assess()
+  Shipment { name: "s", trip: Span { start: 0, end: arrival }, profile, ambient, loggers }.assess()
 }
 
 fn Assessment.bounds(self) -> List<(Int, Int)> {
@@ -130,4 +130,36 @@ test "a swap is certainly out of range only if both logs say so" {
   both = assessed(50, 0, [first, on_leg("b", 20, replacing)])
   expect both.bounds() == [(0, 0), (20, 30), (20, 30)]
   expect both.total == Spent { least: 50, most: 50 }
+}
+
+// Returns each band's most, for a trip of 50 seconds that's all a gap.
+fn gap_charges(low: Celsius, high: Celsius) -> List<Int> {
+  assessed(50, 0, [], Range { low, high }).charges.map(charge => charge.spent.most)
+}
+
+test "a gap spares a band only if all of it lies beyond the ambient temperatures" {
+  expect gap_charges(2, 15) == [0, 50, 0]
+  expect gap_charges(1.9999, 15) == [50, 50, 0]
+  expect gap_charges(2, 15.0001) == [0, 50, 50]
+}
+
+test "a gap is charged to the bands on the way to the ambient temperatures" {
+  expect gap_charges(20, 25) == [0, 50, 50]
+  expect gap_charges(-20, -20) == [50, 0, 0]
+}
+
+test "a gap that can reach no band is still in the total" {
+  assessment = assessed(50, 0, [logger(10, 0, [5, 5])], Range { low: 2, high: 8 })
+  expect assessment.bounds() == [(0, 0), (0, 0), (0, 0)]
+  expect assessment.total == Spent { least: 0, most: 40 }
+  expect assessment.is_released()
+}
+
+test "readings, silences and open ends are charged even beyond the ambient temperatures" {
+  summer = Range { low: 10, high: 15 }
+  frozen = logger(0, 0, [5, -1, -1, 5])
+  silent = Logger { ..frozen, max_interval: 9 }
+  expect assessed(50, 0, [frozen], summer).bounds() == [(10, 30), (0, 20), (0, 0)]
+  expect assessed(50, 0, [silent], summer).bounds() == [(0, 30), (0, 50), (0, 0)]
+  expect assessed(50, 0, [logger(0, 0, [5, -1])], summer).bounds() == [(0, 50), (0, 40), (0, 0)]
 }
