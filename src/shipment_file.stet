@@ -7,17 +7,20 @@ import ./shipment { Shipment }
 import ./spans { Span }
 import ./times { Instant, Length }
 
-data Description is Json {
+data Description {
   shipment: Text,
   departed: Instant,
   arrived: Instant,
-  allowed: Allowed,
+  allowed: Temperatures,
+  ambient: Temperatures?,
   colder: List<ColderBand> = [],
   warmer: List<WarmerBand> = [],
   loggers: List<LoggerEntry>,
 }
 
-data Allowed is Json { low: Celsius, high: Celsius }
+Description is Json { null_is_none = false }
+
+data Temperatures is Json { low: Celsius, high: Celsius }
 data ColderBand is Json { down_to: Celsius?, budget: Length }
 data WarmerBand is Json { up_to: Celsius?, budget: Length }
 
@@ -56,6 +59,7 @@ pub data Log { file: Text, readings: List<Reading> }
 
 pub type DescriptionError =
   | no_trip
+  | ambient_is_backward
   | listed_twice(file: Text)
   | given_twice(file: Text)
   | not_given(file: Text)
@@ -73,6 +77,7 @@ pub DescriptionError is Shown {
   fn text(self) -> Text {
     match self {
       :no_trip => `"arrived" must be later than "departed"`
+      :ambient_is_backward => `"ambient" has its "low" above its "high"`
       :listed_twice(file) => "{file} is listed twice in \"loggers\""
       :given_twice(file) => "two of the logs are named {file}"
       :not_given(file) => "{file} is listed in \"loggers\", but that log wasn't given"
@@ -195,6 +200,8 @@ spec fn describes(description: Description, logs: [Log], shipment: Shipment) -> 
     and shipment.profile.is_given_by(
       description.allowed.low, description.allowed.high, colder, warmer,
     )
+    and shipment.ambient?.low == description.ambient?.low
+    and shipment.ambient?.high == description.ambient?.high
     and match_up(description.loggers, logs)
     and are_as_listed(logs, description.loggers, shipment.trip)
     and are_made_from(shipment.loggers, logs, description.loggers, shipment.profile.allowed)
@@ -218,10 +225,17 @@ pub fn parse(text: Str, logs: [Log]) -> Shipment {
     description.colder.map(band => Step { edge: band.down_to, budget: band.budget.seconds }),
     description.warmer.map(band => Step { edge: band.up_to, budget: band.budget.seconds }),
   )
+  ambient = ambient_of(description)
   loggers = pair_up(description.loggers, logs, profile.allowed)
   check_logs(logs, description.loggers, trip)
   for logger in loggers { check_leg(logger, trip) }
-  Shipment { name: description.shipment, trip, profile, loggers }
+  Shipment { name: description.shipment, trip, profile, ambient, loggers }
+}
+
+fn ambient_of(description: Description) -> Range? {
+  Temperatures { low, high } = try description.ambient
+  if low > high { fail DescriptionError.ambient_is_backward }
+  Range { low, high }
 }
 
 // Says how far a log that's too short to use falls short of its listed number, if it has one.

@@ -96,3 +96,34 @@ test "what a logger replaces has to be one name" {
   value = each("null", "0", `["a"]`, "false")
   expect parse_with("\"replaces\": {value}") fails json.Error { path: "loggers[1].replaces", .. }
 }
+
+fn parse_ambient(value: Str) -> Range? {
+  parse(sample.replace(`"colder"`, "\"ambient\": {value}, \"colder\""), logs(["a", "b"])).ambient
+}
+
+test "the ambient temperatures may be left out or equal, but not backward" {
+  expect parse(sample, logs(["a", "b"])).ambient is none
+  expect parse_ambient(`{"low": -0.5, "high": 25.0001}`) == Range { low: -0.5, high: 25.0001 }
+  expect parse_ambient(`{"low": 20, "high": 20}`) == Range { low: 20, high: 20 }
+  expect parse_ambient(`{"low": 20.0001, "high": 20}`) fails DescriptionError.ambient_is_backward
+}
+
+test "any other form of the ambient temperatures is refused" {
+  (value, path) = each(
+    ("null", "ambient"),
+    ("20", "ambient"),
+    ("[10, 25]", "ambient"),
+    (`{"low": 10}`, "ambient.high"),
+    (`{"high": 25}`, "ambient.low"),
+    (`{"low": null, "high": 25}`, "ambient.low"),
+    (`{"low": -274, "high": 25}`, "ambient.low"),
+    (`{"low": 10, "high": 25.00001}`, "ambient.high"),
+    (`{"low": 10, "high": 25, "mean": 20}`, "ambient.mean"),
+  )
+  expect parse_ambient(value) fails json.Error(e) and e.path == path
+}
+
+test "a band's edge may be null, though the ambient temperatures may not" {
+  text = sample.replace(`{"budget": "5s"}`, `{"up_to": null, "budget": "5s"}`)
+  expect parse(text, logs(["a", "b"])) == parse(sample, logs(["a", "b"]))
+}
