@@ -5,7 +5,7 @@ import ./history
 import ./hold { Hold }
 import ./leg { Window }
 import ./logger { Tally }
-import ./profile { degrees }
+import ./profile { Range, degrees }
 import ./shipment { Assessment, Charge, Shipment }
 import ./times { Instant, length_text }
 
@@ -33,12 +33,12 @@ fn heading(shipment: Shipment, assessment: Assessment) -> Text {
 
   verdict = if assessment.is_released() { "RELEASE" } else { "HOLD" }
   trip = shipment.trip
-  allowed = shipment.profile.allowed
+  ambient = if shipment.ambient is some(range) { "Ambient: {range_text(range)}\n" } else { "" }
   """
     {verdict}: {printf.replace_control_chars(shipment.name)}
     Trip: {time_text(trip.start)} to {time_text(trip.end)} ({length_text(trip.seconds())})
-    Allowed: {degrees(allowed.low)} to {degrees(allowed.high)} °C
-
+    Allowed: {range_text(shipment.profile.allowed)}
+    {ambient}
     """
 }
 
@@ -94,7 +94,11 @@ fn reasons_to_hold(shipment: Shipment, held: Hold) -> Text {
   }
 
   if not shipment.gaps().spans.is_empty() {
-    text += "In a gap the temperature could be anything, so every band is charged for it.\n"
+    text += if shipment.ambient is none {
+      "In a gap the temperature could be anything, so every band is charged for it.\n"
+    } else {
+      "A gap is charged to every band that the ambient temperatures can reach.\n"
+    }
   }
 
   text
@@ -185,3 +189,5 @@ fn handover_row(handover: Str, window: Window, beyond: Tally) -> List<Text> {
 }
 
 fn time_text(second: Int) -> Text { Instant { second }.text() }
+
+fn range_text(range: Range) -> Text { "{degrees(range.low)} to {degrees(range.high)} °C" }
