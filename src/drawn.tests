@@ -26,7 +26,16 @@ pub fn Log.last(self) -> Point { @points[@points.size - 1] }
 // the last temperature of a zone, going outward, so each side has a band for each of its edges.
 pub data Side { edges: List<Int>, budgets: List<Int> }
 
-pub data Drawn { tick: Int, arrival: Int, colder: Side, warmer: Side, logs: List<Log> }
+pub data Ambient { low: Int, high: Int }
+
+pub data Drawn {
+  tick: Int,
+  arrival: Int,
+  colder: Side,
+  warmer: Side,
+  logs: List<Log>,
+  ambient: Ambient? = none,
+}
 
 fn between(edit rng: random.Rng, low: Int, high: Int) -> Int { low + rng.below(high - low + 1) }
 
@@ -66,6 +75,15 @@ pub fn draw(edit rng: random.Rng, has_handovers: Bool) -> Drawn {
   }
 
   Drawn { tick: one_of(edit rng, [1, 60, 1801]), arrival, colder, warmer, logs }
+}
+
+// Each end is on an edge, next to one, or well away from it.
+pub fn Drawn.draw_ambient(self, edit rng: random.Rng) -> Ambient {
+  ends = (@colder.edges + @warmer.edges).flat_map(
+    edge => [-10_000, -1, 0, 1, 10_000].map(offset => edge + offset)
+  )
+  (a, b) = (one_of(edit rng, ends), one_of(edit rng, ends))
+  Ambient { low: min(a, b), high: max(a, b) }
 }
 
 fn add_handovers(edit rng: random.Rng, edit log: Log, from: Int, to: Int, earlier: [Log]) {
@@ -217,6 +235,11 @@ fn Drawn.logger_text(self, log: Log) -> Text {
     """
 }
 
+fn Drawn.ambient_text(self) -> Text {
+  Ambient { low, high } = @ambient else return ""
+  ", \"ambient\": \{\"low\": {degrees(low)}, \"high\": {degrees(high)}}"
+}
+
 pub fn Drawn.shipment_text(self, edit rng: random.Rng) -> Text {
   var loggers = @logs.map(log => @logger_text(log))
   rng.shuffle(edit loggers)
@@ -226,6 +249,6 @@ pub fn Drawn.shipment_text(self, edit rng: random.Rng) -> Text {
      "allowed": \{"low": {degrees(@colder.edges[0])}, "high": {degrees(@warmer.edges[0])}},
      "colder": [{@bands_text(@colder, "down_to")}],
      "warmer": [{@bands_text(@warmer, "up_to")}],
-     "loggers": [{loggers.join(", ")}]}
+     "loggers": [{loggers.join(", ")}]{@ambient_text()}}
     """
 }

@@ -1065,9 +1065,13 @@ test "ambient temperatures that are backward, null or lack an end get no verdict
 }
 
 // Writes the files that this seed draws, runs the command on them, and returns what it printed.
-fn checked_against_the_model(seed: u64, has_handovers: Bool = false) -> Text {
+fn checked_against_the_model(
+  seed: u64,
+  has_handovers: Bool = false,
+  has_ambient: Bool = false,
+) -> Text {
   var rng = random.new(seed)
-  shipment = model.draw_with_budgets(edit rng, has_handovers)
+  shipment = model.draw_with_budgets(edit rng, has_handovers, has_ambient)
   write_file("s.json", shipment.shipment_text(edit rng))
   for drawn in shipment.logs {
     write_file("logs/{drawn.name}", shipment.log_text(drawn, edit rng))
@@ -1158,5 +1162,35 @@ test "the drawn legs reach every kind of gap, open end and refusal" with scenari
 
     expect swap_counts.count(swaps => swaps == 1) >= 20
     expect swap_counts.count(swaps => swaps > 1) >= 10
+  })
+}
+
+test "with ambient temperatures too, the command agrees with the model" (seed: u64, has_legs: Bool)
+    with scenarios {
+  scenarios.run(main, autostart: false, () => {
+    _ = checked_against_the_model(seed, has_handovers: has_legs, has_ambient: true)
+  })
+}
+
+test "the drawn ambient temperatures spare a band from every kind of gap" with scenarios {
+  set_time_limit(120s)
+  scenarios.run(main, autostart: false, () => {
+    reports = List.filled_by(200, seed => {
+      checked_against_the_model(u64(seed), has_handovers: seed % 2 == 0, has_ambient: true)
+    })
+
+    spared =
+      reports.filter(report => report.contains("  gap ") and report.contains("nothing spent"))
+    for words in [
+      "RELEASE: ",
+      "ambient temperatures can reach",
+      "Clock error decides",
+      "gap with no logger aboard",
+      "gap in the logs",
+      "gap hidden by clock error",
+      "ends out of range",
+    ] {
+      expect (words, spared.any(report => report.contains(words))) == (words, true)
+    }
   })
 }

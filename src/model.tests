@@ -62,8 +62,13 @@ fn Drawn.views(self, log: Log, time: Int) -> List<View> {
   views
 }
 
-fn allows(views: [View], zone: Int) -> Bool {
-  if not views.any(view => view.is_covered) { return true }
+fn Drawn.is_spared(self, zone: Int) -> Bool {
+  ambient = @ambient else return false
+  (zone < 0 and zone < @zone_of(ambient.low)) or (zone > 0 and zone > @zone_of(ambient.high))
+}
+
+fn Drawn.allows(self, views: [View], zone: Int) -> Bool {
+  if not views.any(view => view.is_covered) and not @is_spared(zone) { return true }
   is_seen_out = views.any(view => view.is_covered and not view.has(0))
   views.any(view => view.has(zone)) and not (is_seen_out and zone == 0)
 }
@@ -115,15 +120,16 @@ fn Drawn.views_together(self, crew: [Int], time: Int) -> List<List<View>> {
 fn Drawn.possible(self) -> List<List<Int>> {
   List.filled_by(@arrival, time => {
     together = @crews(time).flat_map(crew => @views_together(crew, time))
-    @zones().filter(zone => together.any(views => allows(views, zone)))
+    @zones().filter(zone => together.any(views => @allows(views, zone)))
   })
 }
 
 fn most(possible: [List<Int>], zone: Int) -> Int { possible.count(zones => zones.has(zone)) }
 
 // Draws a shipment whose budgets are just met, have room to spare, or are just or far too small.
-pub fn draw_with_budgets(edit rng: random.Rng, has_handovers: Bool) -> Drawn {
+pub fn draw_with_budgets(edit rng: random.Rng, has_handovers: Bool, has_ambient: Bool) -> Drawn {
   var shipment = drawn.draw(edit rng, has_handovers)
+  if has_ambient { shipment.ambient = shipment.draw_ambient(edit rng) }
   possible = shipment.possible()
   shipment.colder.budgets = draw_budgets(edit rng, shipment.colder, -1, possible)
   shipment.warmer.budgets = draw_budgets(edit rng, shipment.warmer, 1, possible)
@@ -162,8 +168,10 @@ fn Drawn.budget_lines(self, possible: [List<Int>]) -> List<Text> {
     lines.push("{@band_name(zone)} {figures} {@standing(zone, least, spent)}")
   }
 
-  surely_out = possible.count(zones => not zones.has(0))
-  maybe_out = possible.count(zones => zones != [0])
+  // The total is the same with or without the ambient temperatures.
+  unlimited = if @ambient is none { possible } else { Drawn { ..self, ambient: none }.possible() }
+  surely_out = unlimited.count(zones => not zones.has(0))
+  maybe_out = unlimited.count(zones => zones != [0])
   lines + ["Total out of range {@length(surely_out)} {@length(maybe_out)}"]
 }
 
@@ -207,7 +215,13 @@ fn Drawn.hold_lines(self, possible: [List<Int>]) -> List<Text> {
   }
 
   if @uncovered().has(true) {
-    lines.push("In a gap the temperature could be anything, so every band is charged for it.")
+    lines.push(
+      if @ambient is none {
+        "In a gap the temperature could be anything, so every band is charged for it."
+      } else {
+        "A gap is charged to every band that the ambient temperatures can reach."
+      }
+    )
   }
 
   lines
@@ -385,6 +399,10 @@ pub fn outcome(shipment: Drawn) -> Outcome {
     "Trip: {shipment.time(0)} to {shipment.time(shipment.arrival)} ({shipment.length(shipment.arrival)})",
     "Allowed: {degrees(shipment.colder.edges[0])} to {degrees(shipment.warmer.edges[0])} °C",
   ]
+  if shipment.ambient is some(ambient) {
+    lines.push("Ambient: {degrees(ambient.low)} to {degrees(ambient.high)} °C")
+  }
+
   lines.append(shipment.budget_lines(possible))
   if is_held { lines.append(shipment.hold_lines(possible)) }
   lines.append(shipment.history_lines())
