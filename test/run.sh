@@ -15,11 +15,12 @@ awk 'BEGIN {
 }' > a.csv
 cp a.csv b.csv
 
-# Takes the budget for time above 8 °C, the exit code to expect, and any more fields for each logger.
+# Takes the budget for time above 8 °C, the exit code to expect, and any more fields for each logger
+# and for the shipment.
 review() {
   cat > shipment.json <<END
 {"shipment": "year", "departed": "2027-01-01T01:00:00Z", "arrived": "2027-12-31T23:00:00Z",
- "allowed": {"low": 2, "high": 8}, "warmer": [{"budget": "$1"}],
+ "allowed": {"low": 2, "high": 8}, "warmer": [{"budget": "$1"}]$5,
  "loggers": [{"file": "a.csv", "clock_error": "15s", "max_interval": "1m"$3},
              {"file": "b.csv", "clock_error": "30s", "max_interval": "1m"$4}]}
 END
@@ -46,6 +47,17 @@ grep -q '^Total out of range  *36h 11m 30s  *547h 40m 30s$' report
 test "$(grep -c 'a.csv, b.csv$' report)" = 24
 grep -q '^a.csv left .* 263519  *8784$' report
 grep -q '^b.csv joined .* 260640  *8688$' report
+
+# With no logger aboard on July 1, that day is a gap, and b.csv has just 4,391 excursions. The gap
+# holds the shipment for cold, unless the surroundings were warm.
+left=', "left": "2027-07-01T00:00:00Z"'
+joined=', "joined": "2027-07-02T00:00:00Z"'
+review 570h4m30s 1 "$left" "$joined"
+grep -q '^below 2 °C .* MAY BE OVER by 24h$' report
+
+review 570h4m30s 0 "$left" "$joined" ', "ambient": {"low": 10, "high": 25}'
+grep -q '^below 2 °C .* nothing spent$' report
+grep -q '^above 8 °C .* 570h 4m 30s  at least 0s left$' report
 
 rm b.csv
 review 583h52m 2
