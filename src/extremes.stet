@@ -47,15 +47,23 @@ pub proof fn each_bound_is_reached(shipment: Shipment) {
 }
 
 pub proof fn each_total_is_reached(shipment: Shipment) {
-  // A profile has no band only if it allows every temperature. A gap is then still in the most.
-  claim shipment.profile.bands.is_empty()
+  // A gap that can reach no band is still in the most.
+  claim shipment.has_uncharged_gap()
     or shipment.assess().total.most
       == time_out_of_range(shipment, second => steered(shipment, :out_of_range, second))
   claim shipment.assess().total.least
     == time_out_of_range(shipment, second => steered(shipment, :in_range, second))
 
-  if not shipment.profile.bands.is_empty() { aim_is_met_throughout(shipment, :out_of_range) }
+  if not shipment.has_uncharged_gap() { aim_is_met_throughout(shipment, :out_of_range) }
   aim_is_met_throughout(shipment, :in_range)
+}
+
+spec fn Shipment.is_uncharged_gap(self, second: Int) -> Bool {
+  @may_be_uncovered(second) and every band in @profile.bands { @spares(band) }
+}
+
+pub spec fn Shipment.has_uncharged_gap(self) -> Bool {
+  any second in @trip.each_second() { @is_uncharged_gap(second) }
 }
 
 pub proof fn no_hold_is_needless(shipment: Shipment) {
@@ -207,7 +215,7 @@ pub proof fn some_temperature_fits(shipment: Shipment, second: Int, stamps: [Int
     }
   }
 
-  // In a gap, anything will.
+  // In a gap, anything that's allowed will.
   prove if not any i, logger in shipment.loggers { aboard[i] and logger.covers(stamps[i]) } {
     fits(shipment, second, Truth { temperature: allowed.low, stamps, aboard })
   }
@@ -226,8 +234,16 @@ spec fn Aim.may_be_met(self, shipment: Shipment, second: Int) -> Bool {
 spec fn Aim.belongs_to(self, profile: Profile) -> Bool {
   match self {
     :into(band) | :away_from(band) => profile.bands.has(band)
-    :out_of_range => not profile.bands.is_empty()
-    :in_range => true
+    :out_of_range | :in_range => true
+  }
+}
+
+// The ambient temperatures don't keep a gap from meeting the aim.
+spec fn Aim.is_within_reach(self, shipment: Shipment) -> Bool {
+  match self {
+    :into(band) => not shipment.spares(band)
+    :out_of_range => any band in shipment.profile.bands { not shipment.spares(band) }
+    :away_from(_) | :in_range => true
   }
 }
 
@@ -282,17 +298,22 @@ proof fn harmless_stamps_meet(
     if aboard[i] { is_harmless(shipment.profile, aim, logger, stamps[i]) }
   }
 
+  require aim.is_within_reach(shipment)
+
   claim can_meet(shipment, aim, second, stamps, aboard)
 }
 
 proof fn harmless_loggers_are_enough(shipment: Shipment, aim: Aim, second: Int) {
   require aim.belongs_to(shipment.profile), aim.may_be_met(shipment, second)
   require not can_do_best(shipment, aim, second)
+  require not (aim is :out_of_range and shipment.is_uncharged_gap(second))
   claim could_be_aboard(shipment, second, harmless_aboard(shipment, aim, second))
+  claim aim.is_within_reach(shipment)
 }
 
 proof fn aim_is_met(shipment: Shipment, aim: Aim, second: Int) {
   require aim.belongs_to(shipment.profile)
+  require not (aim is :out_of_range and shipment.is_uncharged_gap(second))
   claim aim.is_met_at(shipment.profile, steered(shipment, aim, second).temperature)
     == aim.may_be_met(shipment, second)
 
@@ -313,6 +334,7 @@ proof fn aim_is_met(shipment: Shipment, aim: Aim, second: Int) {
 
 proof fn aim_is_met_throughout(shipment: Shipment, aim: Aim) {
   require aim.belongs_to(shipment.profile)
+  require not (aim is :out_of_range and shipment.has_uncharged_gap())
   claim every second in shipment.trip.each_second() {
     aim.is_met_at(shipment.profile, steered(shipment, aim, second).temperature)
       == aim.may_be_met(shipment, second)

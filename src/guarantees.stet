@@ -18,7 +18,16 @@ pub spec fn could_be_aboard(shipment: Shipment, second: Int, aboard: [Bool]) -> 
   }
 }
 
-// Says whether the logs, the legs and the clock bounds leave room for this truth.
+// Unwatched, a product leaves the allowed range only toward its surroundings, and goes no further.
+pub spec fn could_drift_to(shipment: Shipment, temperature: Celsius) -> Bool {
+  ambient = shipment.ambient else return true
+  allowed = shipment.profile.allowed
+  allowed.has(temperature)
+    or ambient.low <= temperature < allowed.low
+    or allowed.high < temperature <= ambient.high
+}
+
+// Says whether the logs, the legs, the clock bounds and the surroundings leave room for this truth.
 pub spec fn fits(shipment: Shipment, second: Int, truth: Truth) -> Bool {
   Truth { temperature, stamps, aboard } = truth
   loggers = shipment.loggers
@@ -37,7 +46,7 @@ pub spec fn fits(shipment: Shipment, second: Int, truth: Truth) -> Bool {
   is_seen_out = any i, logger in loggers { aboard[i] and logger.rules_out(stamps[i], allowed) }
 
   clocks_are_in_bounds
-    and (is_shown or not is_covered)
+    and (is_shown or (not is_covered and could_drift_to(shipment, temperature)))
     and not (is_seen_out and allowed.has(temperature))
 }
 

@@ -36,7 +36,7 @@ pub proof fn all_stated_handovers_fit(shipment: Shipment, stays: [Stay], second:
 
 // A second is judged the same if loggers that can't be aboard then are taken off the shipment.
 pub proof fn absent_loggers_change_nothing(shipment: Shipment, fewer: Shipment, second: Int) {
-  require identical(fewer.profile, shipment.profile)
+  require identical(fewer.profile, shipment.profile), fewer.ambient == shipment.ambient
   require every logger in fewer.loggers { shipment.loggers.has(logger) }
   require every logger in shipment.loggers {
     fewer.loggers.has(logger)

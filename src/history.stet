@@ -24,17 +24,21 @@ pub spec fn is_history_of(listed: [Event], shipment: Shipment) -> Bool {
   }
 }
 
-// A band's excursions and the gaps are all the time that's charged to it.
+pub spec fn charges(listed: [Event], shipment: Shipment, band: Band, second: Int) -> Bool {
+  lists(listed, band, second) or (lists(listed, none, second) and not shipment.spares(band))
+}
+
+// A band's excursions, and the gaps unless it's spared, are all the time that's charged to it.
 pub proof fn history_adds_up_to_the_most(listed: [Event], shipment: Shipment) {
   require is_history_of(listed, shipment)
   claim every charge in shipment.assess().charges {
-    charge.spent.most == shipment.trip.each_second()
-      .count(second => lists(listed, charge.band, second) or lists(listed, none, second))
+    charge.spent.most
+      == shipment.trip.each_second().count(second => charges(listed, shipment, charge.band, second))
   }
 
   prove every band in shipment.profile.bands {
-    shipment.most_time_in(band) == shipment.trip.each_second()
-      .count(second => lists(listed, band, second) or lists(listed, none, second))
+    shipment.most_time_in(band)
+      == shipment.trip.each_second().count(second => charges(listed, shipment, band, second))
   }
 }
 

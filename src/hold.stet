@@ -16,7 +16,7 @@ spec fn is_logged_in(shipment: Shipment, second: Int, band: Band) -> Bool {
 
 spec fn is_charged_as_stamped(shipment: Shipment, second: Int, band: Band) -> Bool {
   is_logged_in(shipment, second, band)
-    or not shipment.has_witness(second, logger => logger.covers(second))
+    or not (shipment.spares(band) or shipment.has_witness(second, logger => logger.covers(second)))
 }
 
 spec fn time_logged_in(shipment: Shipment, band: Band) -> Int {
@@ -74,6 +74,7 @@ pub fn explain(shipment: Shipment, assessment: Assessment) -> Hold {
 
 proof fn exact_clocks_charge_as_stamped(shipment: Shipment, exact: Shipment, band: Band) {
   require exact.trip == shipment.trip, exact.loggers.size == shipment.loggers.size
+  require exact.ambient == shipment.ambient, exact.profile.allowed == shipment.profile.allowed
   require every i, logger in exact.loggers {
     logger.clock_error == 0
       and logger.max_interval == shipment.loggers[i].max_interval
