@@ -1,5 +1,5 @@
 // Joins a shipment's logs into one history, charges it to the budgets and gives the verdict.
-part guarantees, extremes, handovers
+part guarantees, extremes, handovers, ambient
 
 import ./leg { Window }
 import ./logger { Logger, Reading, is_log }
