@@ -44,6 +44,7 @@ The shipment file is JSON, like [example/shipment.json](example/shipment.json).
 | `shipment` | A name for the report. |
 | `departed`, `arrived` | The true start and end of the trip. All the time between has to be accounted for. |
 | `allowed` | `low` and `high` in °C. Both ends are allowed. |
+| `ambient` | Optional. `low` and `high` in °C: how cold and how warm the surroundings got. See [Ambient temperatures](#ambient-temperatures). |
 | `colder`, `warmer` | The bands, in order outward from the allowed range. Each has a `budget`, and reaches `down_to` or `up_to` a temperature, which it includes. The last may leave that out, and then has no end. Anything beyond the bands has a budget of zero. |
 | `loggers` | For each log: its `file` name, without the folder; its `clock_error`, the most its clock may be off either way; and its `max_interval`, the longest wait between two readings that still counts as covered. It may also give `readings`, a whole number of at least 2. The log is then refused unless it has just that many, counting those outside the trip. For `joined`, `left` and `replaces`, see [Legs and swaps](#legs-and-swaps). |
 
@@ -57,10 +58,27 @@ Times have a zone, as in `2027-01-04T08:00:00Z` or `2027-01-04 09:00:00+01:00`. 
 
 - **Between two readings,** the temperature may be anywhere between them. That time counts toward the most of every band it could be in. It counts toward a band's least only if both readings are in that band.
 - **A clock** may be off by a different amount at each moment, so each end of an excursion or a gap may move by the clock error.
-- **A gap** is time that no logger is sure to have covered. The temperature could be anything, so it counts toward the most of every band. If any band has a budget of zero, any gap means a hold.
+- **A gap** is time that no logger is sure to have covered. It counts toward the most of every band, except those that `ambient` spares. If one that's charged has a budget of zero, any gap means a hold.
 - **Loggers side by side** charge a band once for the same time. One that's in range doesn't excuse one that isn't. If they show different bands, the time counts toward the most of each and the least of neither.
 - **A log that ends out of range** hasn't shown that the excursion ended. It covers none of the later time, and all of that time counts toward the most of the last reading's band and of each band nearer the allowed range, whatever the other loggers show. The same goes for the time before a first reading that's out of range. A first or last reading that's in range carries nothing on.
 - **The verdict** is release when every band's most is within its budget. Each band's most is its own worst case, so the bands needn't add up to the total, which counts each second once.
+
+## Ambient temperatures
+
+Without `ambient`, the temperature in a gap could be anything, so two minutes in July can hold a shipment for frost. If you know how cold and how warm its surroundings got, say so:
+
+```json
+"ambient": {"low": 10, "high": 25}
+```
+
+**These figures come from the reviewer, and wrong ones can release a spoiled shipment.** Nothing checks them, not even against the logs. The report repeats them under "Allowed".
+
+- **A gap of any kind spares** a colder band that lies wholly below `low`, and a warmer band that lies wholly above `high`, even an outermost band with no budget. Both ends are included, and may be equal. So a `high` of 25 spares "above 25 °C", and 25.0001 doesn't.
+- **It's charged to the other bands.** With 20 to 25, that includes "above 8 up to 15 °C", since the product warms through it.
+- **What a log shows is still charged,** even beyond `ambient`. That includes its silences, and the time beyond an end that's out of range.
+- **The total and the history** still have every gap. A hold's "Gaps", "Clock error" and "exact clocks" count only what's charged.
+
+A null, a missing end or a `low` above `high` is refused.
 
 ## Legs and swaps
 
@@ -93,6 +111,8 @@ These are refused:
 ## Limits
 
 - **Each second of a handover's window is judged alone,** as with drifting clocks. The worst case may have a logger aboard at one second, off at the next and then aboard again. So a most can be higher, and a least lower, than any single handover time would give, and that can decide a hold. A narrower window helps.
+- **An `ambient` inside the allowed range spares every band.** A gap alone then can't hold the shipment, however long it is. Only the total and the history show it.
+- **`ambient` applies from a gap's first second.** If a logger shows 30 °C as its leg ends, and `high` is 25, the gap that follows isn't charged to "above 25 °C", though the product needs time to cool.
 - **Legs are taken on trust.** A leg that's stated too short can leave out a real excursion, if another logger covers that time. The table of handovers shows how many readings were left out.
 - **Without a leg, a logger counts as aboard for the whole trip.** One that waited in a depot's fridge can then cover a real gap. One that's stopped on a warm dock is charged until arrival, and one that's started there is charged from departure, even if another logger was in range all that time.
 - **Without `readings`, a log that's cut at the end of a line can't be seen.** It passes for a shorter log, so an excursion in the lost part is missed if another logger covers that time.
@@ -102,29 +122,36 @@ These are refused:
 
 ### Proved
 
-The proofs are about runs that finish, and count time in whole seconds. A history *fits* the logs if it keeps to the rules above, which `fits` in [src/guarantees.stet](src/guarantees.stet) states exactly. Nothing can prove that the real history does: a clock may be worse than stated, a leg may be misstated, or a spike may fall between two readings.
+The proofs are about runs that finish, and count time in whole seconds. A history *fits* the logs if it keeps to the rules above, which `fits` in [src/guarantees.stet](src/guarantees.stet) states exactly. Nothing can prove that the real history does: a clock may be worse than stated, a leg or `ambient` may be misstated, or a spike may fall between two readings.
 
 **No release is unsafe** ([src/guarantees.stet](src/guarantees.stet), [src/handovers.stet](src/handovers.stet), [src/shipment.stet](src/shipment.stet)).
 
-- In every history that fits, a released shipment is within every budget, whatever the clocks did within their bounds, and whatever the temperature was while no logger covered it.
+- In every history that fits, a released shipment is within every budget, whatever the clocks did within their bounds, and whatever the temperature was while no logger covered it. With `ambient`, that temperature has to be one that a log shows, or lie in the allowed range, the ambient range or between the two.
 - Those histories include any handover times within the windows, so long as no logger left before its replacement joined.
 - In every history that fits, the time in each band and the total out of range are between the least and the most.
-- A band's most is exactly the number of seconds of the trip at which some clock error and handover times leave a gap, or have a logger that's aboard show that band. So no second is charged to it twice, and no logger excuses what another shows.
+- A band's most is exactly the number of seconds of the trip at which some clock error and handover times have a logger that's aboard show that band or, unless `ambient` spares it, leave a gap. So no second is charged to it twice, and no logger excuses what another shows.
 - If some clock error could put a reading in a band inside the part of the trip when its logger may be aboard, or on either end of that part, that band's most is above zero.
 - If a log begins or ends out of range, the most of that reading's band, and of each band nearer the allowed range, is at least the time in the trip that some clock error puts beyond that end while the logger may be aboard.
 - A second at which a logger can't be aboard is covered and charged just as if that logger weren't listed.
 - With no legs, each log counts by itself at every second.
 
+**`ambient` only takes gaps off bands that it can't reach** ([src/ambient.stet](src/ambient.stet)).
+
+- Giving it never raises a band's most, and never changes a band's least or the total.
+- Without it, every gap is charged to every band.
+- A band's most is at least the time that the logs may show it, whatever `ambient` is.
+- If an ambient temperature is in a band or beyond it, that band's most is at least the time in gaps.
+
 **No hold is needless** ([src/extremes.stet](src/extremes.stet)).
 
 - Some history always fits, so the promises above are never empty.
 - A shipment is held only if some history that fits is over a budget, with clocks that never run backward. Those clocks may stand still or jump ahead within their bounds, and the temperature may jump too. Inside a handover's window, a logger may come and go more than once.
-- Such a history reaches each least and each most. The one exception is the total's most under a profile that allows every temperature, where gaps are still counted.
+- Such a history reaches each least and each most. The one exception is the total's most when there's a gap that can reach no band, which is still counted. That takes an `ambient` inside the allowed range, or a profile that allows every temperature.
 - A log whose readings are all allowed shows no band.
 
 **The shipment is the one in the files,** starting from their decoded fields and rows ([src/shipment_file.stet](src/shipment_file.stet), [src/profile.stet](src/profile.stet), [src/logger.stet](src/logger.stet)).
 
-- The trip and the allowed range are as given. Each band has the edges and the budget that were given for it, and what lies beyond has a budget of zero. Every temperature is either allowed or in exactly one band.
+- The trip, the allowed range and `ambient` are as given. Each band has the edges and the budget that were given for it, and what lies beyond has a budget of zero. Every temperature is either allowed or in exactly one band.
 - The logs are exactly those that are listed, and each has the clock error, the longest interval and the leg that are listed under its name. A replacement joins in the window in which the other logger left.
 - Each log has a reading that its clock error could put after departure, and one that it could put before arrival. If a number of readings is listed for it, it has that many.
 - Each logger may be aboard at some second of the trip. Its clock error could put its last reading after its earliest joining, and its first before its latest leaving.
@@ -134,13 +161,13 @@ The proofs are about runs that finish, and count time in whole seconds. A histor
 
 - On any command line, the exit code is 0 only if the shipment is released and a report that opens with `RELEASE` was written, and 1 only if it's held and one that opens with `HOLD` was. Otherwise it's 2. There's no verdict after a file couldn't be read or was refused.
 - A hold has a reason for just the bands that could be over. Its readings, gaps and clock error are each right, are never negative, and add up to the most. Clock error is found to decide just when exact clocks would meet every budget.
-- The history has every second that's charged to a band, as that band's excursion or as a gap, and no other second.
+- The history has every second that may be a band's excursion or a gap, as that, and no other second. A band's most is the time in its excursions and, unless it's spared, the gaps.
 
 The last two stop at the figures. Putting those into the report's tables is only tested.
 
 ### Only tested
 
-- **From the text of the files to the whole report.** Drawn shipments, with up to four loggers and six bands, with and without legs and swaps, are run through the command and compared with a model that shares no code with it ([src/model.tests](src/model.tests)). This is what checks decoding JSON, CSV, times and temperatures, that no row is lost, that a log gets its own file's name, and that sound files are accepted. It also checks the report's words and figures, the history's order, the loggers that it names, what a gap is called, the lines that say a log begins or ends out of range, and the table of handovers with its counts.
+- **From the text of the files to the whole report.** Drawn shipments, with up to four loggers and six bands, with and without legs, swaps and `ambient`, are run through the command and compared with a model that shares no code with it ([src/model.tests](src/model.tests)). This is what checks decoding JSON, CSV, times and temperatures, that no row is lost, that a log gets its own file's name, and that sound files are accepted. It also checks the report's words and figures, the history's order, the loggers that it names, what a gap is called, the lines that say a log begins or ends out of range, and the table of handovers with its counts.
 - **That `fits` says what this page says.** That model checks it, and so does a test that tries every pair of clocks on tiny shipments with no legs.
 - **Which files are refused,** beyond the rules above. Samples are cut or damaged at every byte, and read from a failing disk. A second column of Celsius is tried under drawn names. Damage that leaves a sound file can't be seen, such as a changed digit, a decimal comma that spills into a named column, or a log with no `readings` that's cut at the end of a line.
 - **The built program,** on a million readings (test/run.sh).
