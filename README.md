@@ -122,16 +122,21 @@ These are refused:
 
 ### Proved
 
-The proofs are about runs that finish, and count time in whole seconds. A history *fits* the logs if it keeps to the rules above, which `fits` in [src/guarantees.stet](src/guarantees.stet) states exactly. Nothing can prove that the real history does: a clock may be worse than stated, a leg or `ambient` may be misstated, or a spike may fall between two readings.
+The proofs are about runs that finish, and count time in whole seconds. A *history* is one way that the trip could have gone: the temperature, the clocks and the loggers aboard at each second. It *fits* if it keeps to the logs and the rules above, as `fits` in [src/guarantees.stet](src/guarantees.stet) states exactly.
 
-**No release is unsafe** ([src/guarantees.stet](src/guarantees.stet), [src/handovers.stet](src/handovers.stet), [src/shipment.stet](src/shipment.stet)).
+Nothing can prove that the real history fits. A clock's error, a leg or `ambient` may be misstated. Even if they're all right, the proofs don't allow for:
 
-- In every history that fits, a released shipment is within every budget, whatever the clocks did within their bounds, and whatever the temperature was while no logger covered it. With `ambient`, that temperature has to be one that a log shows, or lie in the allowed range, the ambient range or between the two.
+- A spike between two readings. Drift can put those further apart than `max_interval`, by twice the clock error.
+- A product that's still hotter or colder than `ambient` when its logger leaves it.
+
+**A release is safe in every history that fits** ([src/guarantees.stet](src/guarantees.stet), [src/handovers.stet](src/handovers.stet), [src/shipment.stet](src/shipment.stet)).
+
+- In every history that fits, a released shipment is within every budget, whatever the clocks did within their bounds, and whatever the temperature was while no logger covered it. With `ambient`, that temperature is assumed to be in the allowed range, in the ambient range or between the two, unless a log shows otherwise.
 - Those histories include any handover times within the windows, so long as no logger left before its replacement joined.
 - In every history that fits, the time in each band and the total out of range are between the least and the most.
-- A band's most is exactly the number of seconds of the trip at which some clock error and handover times have a logger that's aboard show that band or, unless `ambient` spares it, leave a gap. So no second is charged to it twice, and no logger excuses what another shows.
-- If some clock error could put a reading in a band inside the part of the trip when its logger may be aboard, or on either end of that part, that band's most is above zero.
-- If a log begins or ends out of range, the most of that reading's band, and of each band nearer the allowed range, is at least the time in the trip that some clock error puts beyond that end while the logger may be aboard.
+- A band's most is exactly the time in which a logger aboard may show that band, together with the gaps unless `ambient` spares it. No second is charged to it twice, and no logger excuses what another shows.
+- If a reading that's out of range may have been taken aboard during the trip, even at its very start or end, its band's most is above zero.
+- If a log ends out of range, the rest of the trip is charged for as long as its logger may be aboard. That counts toward the most of the last reading's band, and of each band nearer the allowed range. The same goes for the time before a log that begins out of range.
 - A second at which a logger can't be aboard is covered and charged just as if that logger weren't listed.
 - With no legs, each log counts by itself at every second.
 
@@ -140,16 +145,16 @@ The proofs are about runs that finish, and count time in whole seconds. A histor
 - Giving it never raises a band's most, and never changes a band's least or the total.
 - Without it, every gap is charged to every band.
 - A band's most is at least the time that the logs may show it, whatever `ambient` is.
-- If an ambient temperature is in a band or beyond it, that band's most is at least the time in gaps.
+- Every gap is charged to each band that has an ambient temperature in it, and to each band on the way there from the allowed range.
 
-**No hold is needless** ([src/extremes.stet](src/extremes.stet)).
+**A hold has a history that's over budget** ([src/extremes.stet](src/extremes.stet)).
 
 - Some history always fits, so the promises above are never empty.
 - A shipment is held only if some history that fits is over a budget, with clocks that never run backward. Those clocks may stand still or jump ahead within their bounds, and the temperature may jump too. Inside a handover's window, a logger may come and go more than once.
-- Such a history reaches each least and each most. The one exception is the total's most when there's a gap that can reach no band, which is still counted. That takes an `ambient` inside the allowed range, or a profile that allows every temperature.
+- Each least and each most is reached by some such history, though not all by the same one. The one exception is the total's most when there's a gap that can reach no band, which is still counted. That takes an `ambient` inside the allowed range, or a profile that allows every temperature.
 - A log whose readings are all allowed shows no band.
 
-**The shipment is the one in the files,** starting from their decoded fields and rows ([src/shipment_file.stet](src/shipment_file.stet), [src/profile.stet](src/profile.stet), [src/logger.stet](src/logger.stet)).
+**The shipment is built from what was read** ([src/shipment_file.stet](src/shipment_file.stet), [src/profile.stet](src/profile.stet), [src/logger.stet](src/logger.stet), [src/log_file.stet](src/log_file.stet)). Reading the files is only tested, including that each row becomes a reading with that row's time and temperature, in the right logger's log.
 
 - The trip, the allowed range and `ambient` are as given. Each band has the edges and the budget that were given for it, and what lies beyond has a budget of zero. Every temperature is either allowed or in exactly one band.
 - The logs are exactly those that are listed, and each has the clock error, the longest interval and the leg that are listed under its name. A replacement joins in the window in which the other logger left.
@@ -157,13 +162,13 @@ The proofs are about runs that finish, and count time in whole seconds. A histor
 - Each logger may be aboard at some second of the trip. Its clock error could put its last reading after its earliest joining, and its first before its latest leaving.
 - A log that's accepted has at least two readings, in rising order, and ends with a line break. Its intervals run from each reading to the next, and hold just the temperatures between the two. Beyond an end, it shows just those between that reading and the allowed range, or none if the reading is allowed.
 
-**The report agrees with the verdict** ([src/main.stet](src/main.stet), [src/hold.stet](src/hold.stet), [src/history.stet](src/history.stet)).
+**The exit code and the report's first word agree with the verdict, and its explanation adds up** ([src/main.stet](src/main.stet), [src/hold.stet](src/hold.stet), [src/history.stet](src/history.stet)).
 
-- On any command line, the exit code is 0 only if the shipment is released and a report that opens with `RELEASE` was written, and 1 only if it's held and one that opens with `HOLD` was. Otherwise it's 2. There's no verdict after a file couldn't be read or was refused.
+- On any command line, the exit code is 0 only if the shipment is released and a report that opens with `RELEASE` was written, and 1 only if it's held and one that opens with `HOLD` was. Otherwise a run that finishes exits with 2. There's no verdict after a file couldn't be read or was refused.
 - A hold has a reason for just the bands that could be over. Its readings, gaps and clock error are each right, are never negative, and add up to the most. Clock error is found to decide just when exact clocks would meet every budget.
-- The history has every second that may be a band's excursion or a gap, as that, and no other second. A band's most is the time in its excursions and, unless it's spared, the gaps.
+- The list of what may have happened has every possible gap and each band's possible excursions, to the second, and no other time. A band's most is the time in its excursions and, unless it's spared, the gaps.
 
-The last two stop at the figures. Putting those into the report's tables is only tested.
+The proofs stop at the figures. All that's printed after the report's first word is only tested, including the table of budgets.
 
 ### Only tested
 
