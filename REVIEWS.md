@@ -34,3 +34,55 @@ These could hold a sound one:
 
 12. **Should a handover happen just once?** In a two-hour window, the new logger may be warm for 30m early on, and the old one for 30m later. No single moment of swapping spends over 30m, but the most is 1h, and a budget of 30m is held.
 13. **Should a warm last reading be charged until arrival?** A logger with no `left` that stops at 9 °C is charged 5h 15m, and holds the shipment, though another was in range throughout.
+
+## 2027-01-06, at b831c51
+
+**One bug was found.**
+
+### Bug: a log with a block of zero bytes in its middle gets a verdict, and can release a frozen shipment
+
+A failing flash drive or an interrupted copy can leave such a block. Here two loggers ran side by side, and a.csv read -3 °C from 10:20 to 10:50.
+
+```sh
+cat > s.json <<END
+{"shipment": "S", "departed": "2027-01-04T08:00:00Z", "arrived": "2027-01-04T14:00:00Z",
+ "allowed": {"low": 2, "high": 8}, "warmer": [{"up_to": 25, "budget": "2h"}],
+ "loggers": [{"file": "a.csv", "clock_error": "0s", "max_interval": "5m"},
+             {"file": "b.csv", "clock_error": "0s", "max_interval": "5m"}]}
+END
+log() {
+  awk -v dip="$1" -v serial="$2" 'BEGIN {
+    print "time,celsius,serial"
+    for (m = 480; m <= 840; m += 5)
+      printf "2027-01-04T%02d:%02d:00Z,%s,%s\n", m / 60, m % 60,
+        (m >= 620 && m <= 650) ? dip : "5.0", serial
+  }'
+}
+log -3.0 SN12345678 > a.csv
+log 5.0 SN12345679 > b.csv
+tmp/main s.json a.csv b.csv  # HOLD
+dd if=/dev/zero of=a.csv bs=512 seek=2 count=1 conv=notrunc
+tmp/main s.json a.csv b.csv  # RELEASE
+```
+
+- **The right answer** to the second run is exit code 2 and no report. Rule 7 of NOTES.md gives no verdict to a visibly damaged file, and "leaves out only damage that nothing in the input could show". This file has 512 zero bytes where its readings were.
+- **The program** exits with 0 and no warning. Every band says "nothing spent", and the report says "The whole trip was covered and in range, whatever the clocks."
+- **How far it goes.** The damaged a.csv is also released by itself, with an `ambient` of 10 to 25. Without `ambient` it's held for a gap, and with `readings` it's refused. In a longer log with a `serial` column, 40 of 199 blocks, zeroed one at a time, still got a verdict. With only `time` and `celsius`, none did.
+
+### What else was tried, on the built program
+
+- 2,000 drawn shipments, each written two ways: plainly, and with mixed zones, units, quoting and line ends, notes that look like readings, shuffled columns, loggers and arguments, and another locale. The trips crossed a leap day, a new year, 1970 and 2038. Each pair of reports was the same.
+- Leap seconds, ambiguous lengths such as `1M` and `1h30`, numbers that would wrap around, and JSON names repeated by an escape. None was misread. `5.0E0` in a log is refused, though `50E-1` is read.
+- Odd command lines and file names, UTF-16, and a spreadsheet's empty rows and columns.
+- 500 loggers side by side with 4.3 million readings in all, 499 replacing one, a log full of silences, and 16,000 columns. None took over 4 s or 300 MB.
+
+### For the owner to decide
+
+These were seen too, and go on from the list above. An owner could have wanted each, so none is counted as a bug. The trip is six hours.
+
+14. **Should a silence be reported when another logger covers it?** Delete two hours at 30 °C from the middle of a log, beside one that's in range, and it's a release. Unlike in 5, the first and last readings are the same, so nothing in the report shows it.
+15. **Should a log need a reading near the trip?** One with readings only two weeks before and two weeks after is accepted. Beside a sound log it's a release, though either half alone would be refused as outside the trip.
+16. **Should `max_interval` be checked against the log?** A logger that reads every 15 minutes is silent for the whole trip. With `15h` typed for `15m`, "The whole trip was covered and in range".
+17. **Should two loggers' rows pass as one log?** One stops at 10:30 and the next starts at 10:45, each with a clock error of 5m and a `max_interval` of 15m. As two files, that's a hold for a gap of 25m. Pasted into one, it's a release with no gap, though the `serial` column changes there.
+18. **Should anything in an unnamed column be refused?** Only plain digits are. Under `time,celsius,` the temperature `8,9°` is read as 8. Under `time,humidity,celsius,` the cells `45,5,-20` are read as 5 °C and not -20 °C. Both are released.
+19. **Should a hold say when some budget is surely spent?** A log that alternates between 14.9 and 15.1 °C is out of range for all six hours, and the two bands' budgets add up to 2h 15m. Each band has a least of 0s and says only "MAY BE OVER", which a reviewer might overrule.
