@@ -1064,6 +1064,29 @@ test "ambient temperatures that are backward, null or lack an end get no verdict
   })
 }
 
+test "ambient temperatures inside the allowed range get no verdict, gap or no gap" with scenarios {
+  ambient = each(`{"low": 3, "high": 7}`, `{"low": 2, "high": 8}`, `{"low": 8, "high": 8}`)
+  whole_trip: List<Text> = ["08:00 5", "08:15 5", "08:30 5", "08:45 5", "09:00 5"]
+  with_tool(() => {
+    expect run_with_ambient(ambient, [Traveler { readings: whole_trip[..each(2, 5)] }])
+      == no_verdict(
+        `s.json: "ambient" must reach outside the allowed range, or a gap would be free`
+      )
+  })
+}
+
+test "ambient temperatures only just outside the allowed range have a gap charged" with scenarios {
+  (ambient, row) = each(
+    (`{"low": 2, "high": 8.0001}`, "above 8 up to 15 °C       2h     0s   45m"),
+    (`{"low": 1.9999, "high": 8}`, "below 2 down to 0 °C      1h     0s   45m"),
+  )
+  with_tool(() => {
+    outcome = run_with_ambient(ambient, [Traveler { readings: ["08:00 5", "08:15 5"] }])
+    expect outcome.exit_code == 0
+    expect outcome.stdout.contains(row) and outcome.stdout.count("nothing spent") == 4
+  })
+}
+
 // Writes the files that this seed draws, runs the command on them, and returns what it printed.
 fn checked_against_the_model(
   seed: u64,
