@@ -54,6 +54,14 @@ pub proof fn no_reachable_band_is_spared(shipment: Shipment, outside: Celsius) {
   }
 }
 
+// Some band pays for all the gaps. A profile has no band only if it allows every temperature.
+pub proof fn no_gap_is_free(shipment: Shipment) {
+  claim shipment.profile.bands.is_empty() or any charge in shipment.assess().charges {
+    charge.spent.most
+      >= shipment.trip.each_second().count(second => shipment.may_be_uncovered(second))
+  }
+}
+
 proof fn logs_say_the_same(given: Shipment, plain: Shipment) {
   require given.is_same_but_for_ambient(plain)
   claim every second: Int {

@@ -47,7 +47,7 @@ pub proof fn each_bound_is_reached(shipment: Shipment) {
 }
 
 pub proof fn each_total_is_reached(shipment: Shipment) {
-  // A gap that can reach no band is still in the most.
+  // A profile has no band only if it allows every temperature. A gap is then still in the most.
   claim shipment.has_uncharged_gap()
     or shipment.assess().total.most
       == time_out_of_range(shipment, second => steered(shipment, :out_of_range, second))
@@ -59,7 +59,7 @@ pub proof fn each_total_is_reached(shipment: Shipment) {
 }
 
 spec fn Shipment.is_uncharged_gap(self, second: Int) -> Bool {
-  @may_be_uncovered(second) and every band in @profile.bands { @spares(band) }
+  @may_be_uncovered(second) and @profile.bands.is_empty()
 }
 
 pub spec fn Shipment.has_uncharged_gap(self) -> Bool {
