@@ -1,11 +1,11 @@
 # Notes
 
 ## Open questions about the spec
-- Should a gap be able to hold a shipment whose `ambient` lies inside the allowed range? SPEC.md says that uncovered time is never assumed safe, but such an `ambient` spares every band, so a gap of any length is released. The program takes the reviewer's word there, as it does for any other `ambient`, and still shows the gap in the total and the history.
+None.
 
 ## Rules that must always hold
 1. A shipment is never released if any clock error and handover times within the stated bounds could put it over a budget.
-2. Time that no logger covered, or that might be hiding at a handover, is never assumed safe. It's always in the total and the history, and only the reviewer's `ambient` can spare a band from it.
+2. Time that no logger covered, or that might be hiding at a handover, is never assumed safe. Every gap is charged to some band, whatever `ambient` says, and is in the total and the history. (A product that's allowed every temperature has no band to charge.)
 3. Loggers that ran side by side never charge a budget twice for the same minutes.
 4. An excursion that one logger saw while it may have been aboard is never excused by another logger, and no temperature outside the allowed range is free.
 5. What was really spent is never below the least or above the most that's reported.

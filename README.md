@@ -78,7 +78,7 @@ Without `ambient`, the temperature in a gap could be anything, so two minutes in
 - **What a log shows is still charged,** even beyond `ambient`. That includes its silences, and the time beyond an end that's out of range.
 - **The total and the history** still have every gap. A hold's "Gaps", "Clock error" and "exact clocks" count only what's charged.
 
-A null, a missing end or a `low` above `high` is refused.
+A null, a missing end or a `low` above `high` is refused. So is an `ambient` that lies wholly inside the allowed range, ends included, even if there's no gap. With 2 to 8 °C allowed, 2 to 8 is refused and 2 to 8.0001 isn't.
 
 ## Legs and swaps
 
@@ -111,7 +111,6 @@ These are refused:
 ## Limits
 
 - **Each second of a handover's window is judged alone,** as with drifting clocks. The worst case may have a logger aboard at one second, off at the next and then aboard again. So a most can be higher, and a least lower, than any single handover time would give, and that can decide a hold. A narrower window helps.
-- **An `ambient` inside the allowed range spares every band.** A gap alone then can't hold the shipment, however long it is. Only the total and the history show it.
 - **`ambient` applies from a gap's first second.** If a logger shows 30 °C as its leg ends, and `high` is 25, the gap that follows isn't charged to "above 25 °C", though the product needs time to cool.
 - **Legs are taken on trust.** A leg that's stated too short can leave out a real excursion, if another logger covers that time. The table of handovers shows how many readings were left out.
 - **Without a leg, a logger counts as aboard for the whole trip.** One that waited in a depot's fridge can then cover a real gap. One that's stopped on a warm dock is charged until arrival, and one that's started there is charged from departure, even if another logger was in range all that time.
@@ -144,6 +143,7 @@ Nothing can prove that the real history fits. A clock's error, a leg or `ambient
 
 - Giving it never raises a band's most, and never changes a band's least or the total.
 - Without it, every gap is charged to every band.
+- Whatever it is, some band is charged for all the gaps, unless the profile allows every temperature and so has no band.
 - A band's most is at least the time that the logs may show it, whatever `ambient` is.
 - Every gap is charged to each band that has an ambient temperature in it, and to each band on the way there from the allowed range.
 
@@ -151,7 +151,7 @@ Nothing can prove that the real history fits. A clock's error, a leg or `ambient
 
 - Some history always fits, so the promises above are never empty.
 - A shipment is held only if some history that fits is over a budget, with clocks that never run backward. Those clocks may stand still or jump ahead within their bounds, and the temperature may jump too. Inside a handover's window, a logger may come and go more than once.
-- Each least and each most is reached by some such history, though not all by the same one. The one exception is the total's most when there's a gap that can reach no band, which is still counted. That takes an `ambient` inside the allowed range, or a profile that allows every temperature.
+- Each least and each most is reached by some such history, though not all by the same one. The one exception is a profile that allows every temperature, whose gaps still count toward the total's most.
 - A log whose readings are all allowed shows no band.
 
 **The shipment is built from what was read** ([src/shipment_file.stet](src/shipment_file.stet), [src/profile.stet](src/profile.stet), [src/logger.stet](src/logger.stet), [src/log_file.stet](src/log_file.stet)). Reading the files is only tested, including that each row becomes a reading with that row's time and temperature, in the right logger's log.

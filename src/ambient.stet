@@ -60,6 +60,18 @@ pub proof fn no_gap_is_free(shipment: Shipment) {
     charge.spent.most
       >= shipment.trip.each_second().count(second => shipment.may_be_uncovered(second))
   }
+
+  some_band_is_not_spared(shipment)
+  prove every band in shipment.profile.bands {
+    shipment.spares(band)
+      or shipment.most_time_in(band)
+        >= shipment.trip.each_second().count(second => shipment.may_be_uncovered(second))
+  }
+}
+
+proof fn some_band_is_not_spared(shipment: Shipment) {
+  claim shipment.profile.bands.is_empty()
+    or any band in shipment.profile.bands { not shipment.spares(band) }
 }
 
 proof fn logs_say_the_same(given: Shipment, plain: Shipment) {

@@ -1202,6 +1202,8 @@ test "the drawn ambient temperatures spare a band from every kind of gap" with s
       checked_against_the_model(u64(seed), has_handovers: seed % 2 == 0, has_ambient: true)
     })
 
+    expect reports.any(report => report.contains("a gap would be free"))
+
     spared =
       reports.filter(report => report.contains("  gap ") and report.contains("nothing spent"))
     for words in [

@@ -385,11 +385,16 @@ fn Drawn.complaint(self, log: Log) -> Text? {
 }
 
 // The lines of the report have single spaces between their columns. If there's no verdict, there's
-// a complaint for each log that's at fault, and the command gives one of them.
+// a complaint for each thing that's at fault, and the command gives one of them.
 pub data Outcome { exit_code: Int, lines: List<Text> = [], complaints: List<Text> = [] }
 
 pub fn outcome(shipment: Drawn) -> Outcome {
-  complaints = shipment.logs.filter_map(log => shipment.complaint(log))
+  var complaints = shipment.logs.filter_map(log => shipment.complaint(log))
+  if shipment.ambient is some(ambient)
+      and [ambient.low, ambient.high].all(end => shipment.zone_of(end) == 0) {
+    complaints.push(`"ambient" must reach outside the allowed range, or a gap would be free`)
+  }
+
   if not complaints.is_empty() { return Outcome { exit_code: 2, complaints } }
 
   possible = shipment.possible()

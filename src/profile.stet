@@ -50,6 +50,8 @@ pub fn Range.meets(self, other: Range) -> Bool {
   @low <= other.high and other.low <= @high
 }
 
+pub fn Range.is_inside(self, other: Range) -> Bool { other.low <= @low and @high <= other.high }
+
 // The budget is in seconds.
 pub data Band { range: Range, budget: Size }
 

@@ -6,13 +6,14 @@ import ./logger { Logger, Reading, is_log }
 import ./profile { Band, Celsius, Profile, Range, coldest }
 import ./spans { Span, TimeSet }
 
+// Ambient temperatures inside the allowed range would spare every band, and make a gap free.
 pub data Shipment {
   name: Text,
   trip: Span,  // in true time, from departure to arrival
   profile: Profile,
   ambient: Range? = none,  // how cold and how warm the surroundings got, if the reviewer says
   loggers: List<Logger>,
-}
+} where not (ambient is some(range) and range.is_inside(profile.allowed))
 
 // Bounds on a number of seconds.
 pub data Spent { least: Int, most: Int }

@@ -148,11 +148,11 @@ test "a gap is charged to the bands on the way to the ambient temperatures" {
   expect gap_charges(-20, -20) == [50, 0, 0]
 }
 
-test "a gap that can reach no band is still in the total" {
-  assessment = assessed(50, 0, [logger(10, 0, [5, 5])], Range { low: 2, high: 8 })
-  expect assessment.bounds() == [(0, 0), (0, 0), (0, 0)]
+test "a gap is charged, however little the ambient temperatures leave the allowed range" {
+  assessment = assessed(50, 0, [logger(10, 0, [5, 5])], Range { low: 2, high: 8.0001 })
+  expect assessment.bounds() == [(0, 0), (0, 40), (0, 0)]
   expect assessment.total == Spent { least: 0, most: 40 }
-  expect assessment.is_released()
+  expect not assessment.is_released()
 }
 
 test "readings, silences and open ends are charged even beyond the ambient temperatures" {

@@ -60,6 +60,7 @@ pub data Log { file: Text, readings: List<Reading> }
 pub type DescriptionError =
   | no_trip
   | ambient_is_backward
+  | ambient_is_all_allowed
   | listed_twice(file: Text)
   | given_twice(file: Text)
   | not_given(file: Text)
@@ -78,6 +79,8 @@ pub DescriptionError is Shown {
     match self {
       :no_trip => `"arrived" must be later than "departed"`
       :ambient_is_backward => `"ambient" has its "low" above its "high"`
+      :ambient_is_all_allowed =>
+        `"ambient" must reach outside the allowed range, or a gap would be free`
       :listed_twice(file) => "{file} is listed twice in \"loggers\""
       :given_twice(file) => "two of the logs are named {file}"
       :not_given(file) => "{file} is listed in \"loggers\", but that log wasn't given"
@@ -225,17 +228,23 @@ pub fn parse(text: Str, logs: [Log]) -> Shipment {
     description.colder.map(band => Step { edge: band.down_to, budget: band.budget.seconds }),
     description.warmer.map(band => Step { edge: band.up_to, budget: band.budget.seconds }),
   )
-  ambient = ambient_of(description)
+  ambient = ambient_of(description, profile.allowed)
   loggers = pair_up(description.loggers, logs, profile.allowed)
   check_logs(logs, description.loggers, trip)
   for logger in loggers { check_leg(logger, trip) }
   Shipment { name: description.shipment, trip, profile, ambient, loggers }
 }
 
-fn ambient_of(description: Description) -> Range? {
+fn ambient_of(description: Description, allowed: Range) -> Range? {
+  claim fails
+    == (description.ambient is some(given)
+      and (given.low > given.high or (allowed.has(given.low) and allowed.has(given.high))))
+
   Temperatures { low, high } = try description.ambient
   if low > high { fail DescriptionError.ambient_is_backward }
-  Range { low, high }
+  ambient = Range { low, high }
+  if ambient.is_inside(allowed) { fail DescriptionError.ambient_is_all_allowed }
+  ambient
 }
 
 // Says how far a log that's too short to use falls short of its listed number, if it has one.
