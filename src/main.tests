@@ -1087,6 +1087,20 @@ test "ambient temperatures only just outside the allowed range have a gap charge
   })
 }
 
+test "a log whose frozen readings were overwritten with zero bytes gets no verdict" with scenarios {
+  var a = "time,celsius,serial\n"
+  for minute in 480..=540 {
+    time = "2027-01-04T{(minute / 60).zero_pad(2)}:{(minute % 60).zero_pad(2)}:00Z"
+    a += "{time},{if 508 <= minute <= 514 { "-3.0" } else { "5.0" }},SN12345678\n"
+  }
+
+  with_tool(() => {
+    expect run_on(one_hour, a).exit_code == 1
+    expect run_on(one_hour, "{a[..1024]}{"\u{0}".repeat(512)}{a[1536..]}")
+      == no_verdict("a.csv: line 29: there's a control character, so the file may be damaged")
+  })
+}
+
 // Writes the files that this seed draws, runs the command on them, and returns what it printed.
 fn checked_against_the_model(
   seed: u64,
