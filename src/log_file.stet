@@ -37,8 +37,14 @@ pub LogError is Shown {
   }
 }
 
+// Each byte is printable ASCII, a tab or part of a line break, or lies beyond ASCII.
+spec fn is_plain_text(contents: [u8]) -> Bool {
+  every byte in contents { byte is ' '..='~' | '\t' | '\r' | '\n' or byte >= 128 }
+}
+
 pub fn parse(text: Str) -> List<Reading> {
   claim if succeeds { is_log(result) and text.ends_with("\n") }
+  claim if succeeds { is_plain_text(text) }
 
   check_header(text)
   var readings = List<Reading>(), reader = csv.named_reader(text, ',')

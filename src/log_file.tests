@@ -185,3 +185,21 @@ test "whatever unnamed columns a log has, a temperature is read whole or refused
   split = next.replace(each("#", "#,"), "{temperature}".replace(".", ","))
   expect complaint("{first}{split}\n") != "accepted"
 }
+
+test "a control character is refused wherever it is, with its line" {
+  code = each(0..=127)
+  if code is 9 | 10 | 13 | 32..=126 { return }
+  sound = "time,celsius,note\r\n1970-01-01T00:01:00Z,5,\"a\nb\"\n\n1970-01-01T00:02:00Z,5,c\n"
+  expect complaint(sound) == "accepted"
+  for at in 0..=sound.size {
+    expect complaint("{sound[..at]}{Char(u8(code))}{sound[at..]}")
+      == "line {sound[..at].count("\n") + 1}: there's a control character, so the file may be damaged"
+  }
+}
+
+test "a note may hold a tab, a line break, or any character that isn't an ASCII control" {
+  code = each(9, 10, 13, each(32..=126), each(128..=255))
+  note = "{Char(u8(code))}".replace(`"`, `""`)
+  text = "time,celsius,note\n1970-01-01T00:01:00Z,5,\"{note}\"\n1970-01-01T00:02:00Z,5,\n"
+  expect complaint(text) == "accepted"
+}
