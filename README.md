@@ -50,6 +50,10 @@ The shipment file is JSON, like [example/shipment.json](example/shipment.json).
 
 Each log is a CSV file with the columns `time` and `celsius`, like [example/truck.csv](example/truck.csv). A log is refused if any other column's name contains "celsius", in any case, since that may be a second probe.
 
+A log is also refused if:
+
+- It has an ASCII control character anywhere (codes 0 to 31, and 127), other than a tab, carriage return or line feed. A failing drive or an interrupted copy can leave zero bytes where readings were.
+
 The logs on the command line have to be exactly those in `loggers`, so that none is forgotten. A log is refused as outside the trip if its last stamp plus its clock error is at or before departure, or its first stamp minus its clock error is at or after arrival.
 
 Times have a zone, as in `2027-01-04T08:00:00Z` or `2027-01-04 09:00:00+01:00`. Lengths of time look like `90s`, `1h30m` or `7d`. Both are in whole seconds. Temperatures have up to four decimal places.
@@ -115,6 +119,7 @@ These are refused:
 - **Legs are taken on trust.** A leg that's stated too short can leave out a real excursion, if another logger covers that time. The table of handovers shows how many readings were left out.
 - **Without a leg, a logger counts as aboard for the whole trip.** One that waited in a depot's fridge can then cover a real gap. One that's stopped on a warm dock is charged until arrival, and one that's started there is charged from departure, even if another logger was in range all that time.
 - **Without `readings`, a log that's cut at the end of a line can't be seen.** It passes for a shorter log, so an excursion in the lost part is missed if another logger covers that time.
+- **Rows overwritten with ordinary text may be caught only by `readings`.** If the text begins and ends in an ignored column, the log just seems to have fewer rows.
 - **Other columns are ignored,** unless their names contain "celsius". So a second probe under a name such as `probe2` or `fahrenheit` goes unseen, and so does the 9 of `8,9` if it lands in a named column.
 
 ## What's proved, and what's tested
@@ -160,7 +165,7 @@ Nothing can prove that the real history fits. A clock's error, a leg or `ambient
 - The logs are exactly those that are listed, and each has the clock error, the longest interval and the leg that are listed under its name. A replacement joins in the window in which the other logger left.
 - Each log has a reading that its clock error could put after departure, and one that it could put before arrival. If a number of readings is listed for it, it has that many.
 - Each logger may be aboard at some second of the trip. Its clock error could put its last reading after its earliest joining, and its first before its latest leaving.
-- A log that's accepted has at least two readings, in rising order, and ends with a line break. Its intervals run from each reading to the next, and hold just the temperatures between the two. Beyond an end, it shows just those between that reading and the allowed range, or none if the reading is allowed.
+- A log that's accepted has at least two readings, in rising order, and ends with a line break. It has no ASCII control character but tabs, carriage returns and line feeds. Its intervals run from each reading to the next, and hold just the temperatures between the two. Beyond an end, it shows just those between that reading and the allowed range, or none if the reading is allowed.
 
 **The exit code and the report's first word agree with the verdict, and its explanation adds up** ([src/main.stet](src/main.stet), [src/hold.stet](src/hold.stet), [src/history.stet](src/history.stet)).
 
@@ -174,7 +179,7 @@ The proofs stop at the figures. All that's printed after the report's first word
 
 - **From the text of the files to the whole report.** Drawn shipments, with up to four loggers and six bands, with and without legs, swaps and `ambient`, are run through the command and compared with a model that shares no code with it ([src/model.tests](src/model.tests)). This is what checks decoding JSON, CSV, times and temperatures, that no row is lost, that a log gets its own file's name, and that sound files are accepted. It also checks the report's words and figures, the history's order, the loggers that it names, what a gap is called, the lines that say a log begins or ends out of range, and the table of handovers with its counts.
 - **That `fits` says what this page says.** That model checks it, and so does a test that tries every pair of clocks on tiny shipments with no legs.
-- **Which files are refused,** beyond the rules above. Samples are cut or damaged at every byte, and read from a failing disk. A second column of Celsius is tried under drawn names. Damage that leaves a sound file can't be seen, such as a changed digit, a decimal comma that spills into a named column, or a log with no `readings` that's cut at the end of a line.
+- **Which files are refused,** beyond the rules above. Samples are cut or damaged at every byte, and read from a failing disk. A second column of Celsius is tried under drawn names, and each control character at each place in a log. Damage that leaves a sound file can't be seen, such as a changed digit, a decimal comma that spills into a named column, or a log with no `readings` that's cut at the end of a line.
 - **The built program,** on a million readings (test/run.sh).
 
 ### Checked at run time

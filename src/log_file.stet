@@ -11,6 +11,8 @@ data Row { time: Instant, celsius: Celsius }
 Row is csv.Csv
 
 pub type LogError =
+  | control_character(line: Int)
+  | not_utf8
   | out_of_order(line: Int)
   | reading_in_quotes(line: Int)
   | split_temperature(line: Int)
@@ -22,6 +24,9 @@ pub type LogError =
 pub LogError is Shown {
   fn text(self) -> Text {
     match self {
+      :control_character(line) =>
+        "line {line}: there's a control character, so the file may be damaged"
+      :not_utf8 => "it isn't UTF-8 text"
       :out_of_order(line) => "line {line}: the time isn't later than the one before it"
       :reading_in_quotes(line) =>
         "line {line}: a quote runs over a line break and may hide a reading"
@@ -42,10 +47,11 @@ spec fn is_plain_text(contents: [u8]) -> Bool {
   every byte in contents { byte is ' '..='~' | '\t' | '\r' | '\n' or byte >= 128 }
 }
 
-pub fn parse(text: Str) -> List<Reading> {
-  claim if succeeds { is_log(result) and text.ends_with("\n") }
-  claim if succeeds { is_plain_text(text) }
+pub fn parse(contents: [u8]) -> List<Reading> {
+  claim if succeeds { is_log(result) and contents.ends_with("\n") }
+  claim if succeeds { is_plain_text(contents) }
 
+  text = text_of(contents)
   check_header(text)
   var readings = List<Reading>(), reader = csv.named_reader(text, ',')
   columns = reader.names.size
@@ -69,6 +75,19 @@ pub fn parse(text: Str) -> List<Reading> {
   // A last reading of 35.0 that's cut to 3 would look safe.
   if not text.ends_with("\n") { fail LogError.cut_short }
   readings
+}
+
+const controls =
+  ascii_set_where(byte => (byte < 32 or byte == 127) and not "\t\r\n".bytes.has(byte))
+
+// A block of zero bytes that begins and ends in an ignored column would hide the rows between. It's
+// looked for first, since it may also have cut a character in two.
+fn text_of(contents: [u8]) -> Str {
+  if contents.find_in(controls) is some(at) {
+    fail LogError.control_character(contents[..at].count(byte => byte == '\n') + 1)
+  }
+
+  contents.utf8() else fail LogError.not_utf8
 }
 
 // This reads the header as a plain row, since a named reader doesn't say which name is repeated.

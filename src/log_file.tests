@@ -203,3 +203,9 @@ test "a note may hold a tab, a line break, or any character that isn't an ASCII 
   text = "time,celsius,note\n1970-01-01T00:01:00Z,5,\"{note}\"\n1970-01-01T00:02:00Z,5,\n"
   expect complaint(text) == "accepted"
 }
+
+test "zero bytes that cut a character in two are still called control characters" {
+  half = "°".bytes[..1]
+  expect parse(concat([start, half, "\u{0}\n"])) fails LogError.control_character(3)
+  expect parse(concat([start, half, "\n"])) fails LogError.not_utf8
+}

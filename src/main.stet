@@ -24,11 +24,11 @@ fn read_text(file: cli.File) -> Text {
 }
 
 fn read_log(file: cli.File, shipment_text: Str) -> Log {
-  text = read_text(file)
+  contents = io.read(file.path()) catch e { fail NoVerdict { reason: e.unquoted() } }
   setting = file.setting()
   (path, after_folder) = setting.path_text().cut_last('/')
   name = after_folder else path
-  readings = log_file.parse(text) catch e {
+  readings = log_file.parse(contents) catch e {
     var reason: Text = "{file.text()}: {e}"
     if e is LogError(:too_few_readings(found))
         and shipment_file.shortfall(shipment_text, name, found) is some(shortfall) {
@@ -74,7 +74,9 @@ fn main() -> u8 {
   claim before review(reviewed) { read_shipment returned reviewed }
 
   // A file that can't be read or is refused is never passed over.
-  claim before review(_) { not io.read_text failed and not log_file.parse failed }
+  claim before review(_) {
+    not io.read_text failed and not io.read failed and not log_file.parse failed
+  }
 
   options = cli.read<Options>("excursions", prints_help: false) catch e {
     _ = cli.report(e)  // This returns 0 for --help, which would pass for a release.
