@@ -54,6 +54,19 @@ pub proof fn no_reachable_band_is_spared(shipment: Shipment, outside: Celsius) {
   }
 }
 
+// All the gaps, earlier or later, are charged to a band that any log may show at any second of the
+// trip, and to each band on the way there.
+pub proof fn no_shown_band_is_spared(shipment: Shipment, shown: Band, seen_at: Int) {
+  require shipment.profile.bands.has(shown)
+  require shipment.trip.has(seen_at), shipment.may_show(seen_at, shown.range)
+  claim every charge in shipment.assess().charges {
+    if is_in_or_past(shown.range.low, charge.band, shipment.profile.allowed) {
+      charge.spent.most
+        >= shipment.trip.each_second().count(second => shipment.may_be_uncovered(second))
+    }
+  }
+}
+
 // Some band pays for all the gaps. A profile has no band only if it allows every temperature.
 pub proof fn no_gap_is_free(shipment: Shipment) {
   claim shipment.profile.bands.is_empty() or any charge in shipment.assess().charges {

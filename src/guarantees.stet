@@ -18,13 +18,19 @@ pub spec fn could_be_aboard(shipment: Shipment, second: Int, aboard: [Bool]) -> 
   }
 }
 
-// Unwatched, a product leaves the allowed range only toward its surroundings, and goes no further.
+// Unwatched, a product leaves the allowed range only toward its surroundings, or toward a band that
+// a log shows at some time in the trip, and goes no further.
 pub spec fn could_drift_to(shipment: Shipment, temperature: Celsius) -> Bool {
   ambient = shipment.ambient else return true
   allowed = shipment.profile.allowed
   allowed.has(temperature)
     or ambient.low <= temperature < allowed.low
     or allowed.high < temperature <= ambient.high
+    or any band in shipment.profile.bands {
+      shipment.is_ever_shown(band.range)
+        and (band.range.low <= temperature < allowed.low
+          or allowed.high < temperature <= band.range.high)
+    }
 }
 
 // Says whether the logs, the legs, the clock bounds and the surroundings leave room for this truth.

@@ -1373,6 +1373,7 @@ test "the drawn ambient temperatures spare a band from every kind of gap" with s
     for words in [
       "RELEASE: ",
       "ambient temperatures can reach",
+      "widened to the bands",
       "Clock error decides",
       "gap with no logger aboard",
       "gap in the logs",

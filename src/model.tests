@@ -2,7 +2,7 @@
 // the clocks could show together, for each set of loggers that could be aboard. It uses none of the
 // program's code, and has to stay that way.
 import random
-import ./drawn { Drawn, Handover, Log, Point, Side, degrees }
+import ./drawn { Ambient, Drawn, Handover, Log, Point, Side, degrees }
 
 fn Drawn.zone_of(self, temperature: Int) -> Int {
   @warmer.edges.count(edge => temperature > edge) - @colder.edges.count(edge => temperature < edge)
@@ -62,13 +62,22 @@ fn Drawn.views(self, log: Log, time: Int) -> List<View> {
   views
 }
 
-fn Drawn.is_spared(self, zone: Int) -> Bool {
-  ambient = @ambient else return false
-  (zone < 0 and zone < @zone_of(ambient.low)) or (zone > 0 and zone > @zone_of(ambient.high))
+// Returns the bands that a gap isn't charged to, if it can reach these zones.
+fn Drawn.bands_beyond(self, reached: [Int]) -> List<Int> {
+  @bands().filter(zone => not reached.any(far => 0 < zone <= far or far <= zone < 0))
 }
 
-fn Drawn.allows(self, views: [View], zone: Int) -> Bool {
-  if not views.any(view => view.is_covered) and not @is_spared(zone) { return true }
+fn Drawn.ambient_zones(self, ambient: Ambient) -> List<Int> {
+  [@zone_of(ambient.low), @zone_of(ambient.high)]
+}
+
+fn Drawn.spared(self) -> List<Int> {
+  ambient = @ambient else return []
+  @bands_beyond(@ambient_zones(ambient) + @bands().filter(zone => @seen(zone).has(true)))
+}
+
+fn allows(views: [View], zone: Int, spared: [Int]) -> Bool {
+  if not views.any(view => view.is_covered) and not spared.has(zone) { return true }
   is_seen_out = views.any(view => view.is_covered and not view.has(0))
   views.any(view => view.has(zone)) and not (is_seen_out and zone == 0)
 }
@@ -118,9 +127,10 @@ fn Drawn.views_together(self, crew: [Int], time: Int) -> List<List<View>> {
 
 // Returns the zones that the shipment may be in, for each tick of the trip.
 fn Drawn.possible(self) -> List<List<Int>> {
+  spared = @spared()
   List.filled_by(@arrival, time => {
     together = @crews(time).flat_map(crew => @views_together(crew, time))
-    @zones().filter(zone => together.any(views => @allows(views, zone)))
+    @zones().filter(zone => together.any(views => allows(views, zone, spared)))
   })
 }
 
@@ -405,7 +415,9 @@ pub fn outcome(shipment: Drawn) -> Outcome {
     "Allowed: {degrees(shipment.colder.edges[0])} to {degrees(shipment.warmer.edges[0])} °C",
   ]
   if shipment.ambient is some(ambient) {
-    lines.push("Ambient: {degrees(ambient.low)} to {degrees(ambient.high)} °C")
+    is_widened = shipment.spared() != shipment.bands_beyond(shipment.ambient_zones(ambient))
+    ending = if is_widened { ", widened to the bands that the logs show" } else { "" }
+    lines.push("Ambient: {degrees(ambient.low)} to {degrees(ambient.high)} °C{ending}")
   }
 
   lines.append(shipment.budget_lines(possible))

@@ -51,6 +51,10 @@ pub spec fn Shipment.may_show(self, second: Int, range: Range) -> Bool {
   any logger in @loggers { logger.may_show(second, range) }
 }
 
+pub spec fn Shipment.is_ever_shown(self, range: Range) -> Bool {
+  any second in @trip.start..@trip.end { @may_show(second, range) }
+}
+
 // It's a colder band that lies wholly below the ambient temperatures, or a warmer one wholly above.
 pub spec fn Shipment.spares(self, band: Band) -> Bool {
   ambient = @ambient else return false
