@@ -9,13 +9,14 @@ None.
 3. Loggers that ran side by side never charge a budget twice for the same minutes.
 4. An excursion that one logger saw while it may have been aboard is never excused by another logger, and no temperature outside the allowed range is free.
 5. What was really spent is never below the least or above the most that's reported.
-6. A shipment is held only when the worst case really is over a budget. The worst case judges each second of a handover's window alone, as it does with drifting clocks.
+6. A shipment is held only when the worst case really is over a budget. The worst case judges each second of a handover's window alone, as it does with drifting clocks. In a gap, it includes the bands of rule 13.
 7. A file that is missing, visibly damaged or ambiguous gets no verdict. "Visibly" leaves out only damage that nothing in the input could show.
 8. A log that can't be from this trip or from its logger's leg, or has more or fewer readings than are listed for it, gets no verdict.
-9. A logger neither covers nor charges time when it can't be aboard.
+9. A logger neither covers nor charges time when it can't be aboard. Its log bears on gaps outside its leg in one way only, which is rule 13.
 10. A shipment with no `joined`, `left` or `replaces` gets the answer that it would if there were no legs.
 11. Giving `ambient` never raises a band's most, and never changes its least. What a log shows is charged even beyond it.
 12. A shipment without `ambient` has each gap charged to every band.
+13. A gap is never spared a band that the history shows for a log, or one between that band and the allowed range.
 
 ## Other rules that a user would notice
 - A clock may drift: it may be off by a different amount at each moment, within its bound. So each excursion may be longer than logged by twice the bound.

@@ -75,12 +75,13 @@ Without `ambient`, the temperature in a gap could be anything, so two minutes in
 "ambient": {"low": 10, "high": 25}
 ```
 
-**These figures come from the reviewer, and wrong ones can release a spoiled shipment.** Nothing checks them, not even against the logs. The report repeats them under "Allowed".
+**These figures come from the reviewer, and wrong ones can release a spoiled shipment.** The logs can widen them, but nothing shows how hot or cold a gap really got. The report repeats them under "Allowed".
 
 - **A gap of any kind spares** a colder band that lies wholly below `low`, and a warmer band that lies wholly above `high`, even an outermost band with no budget. Both ends are included, and may be equal. So a `high` of 25 spares "above 25 °C", and 25.0001 doesn't.
 - **It's charged to the other bands.** With 20 to 25, that includes "above 8 up to 15 °C", since the product warms through it.
 - **What a log shows is still charged,** even beyond `ambient`. That includes its silences, and the time beyond an end that's out of range.
-- **The total and the history** still have every gap. A hold's "Gaps", "Clock error" and "exact clocks" count only what's charged.
+- **A band that the history shows for any log is never spared,** and nor is any between it and the allowed range. Every gap of the trip is charged to them, earlier or later, since a product that reads 40 °C doesn't cool as its logger leaves. What a log shows outside the trip or its leg widens nothing, unless clock error could bring it inside. Whenever this leaves fewer bands spared, even with no gap, the report's line ends ", widened to the bands that the logs show".
+- **The total and the history** still have every gap. A hold's "Gaps", "Clock error" and "exact clocks" count only what's charged. For "Gaps" and "exact clocks", `ambient` is widened only by what the logs would show with exact clocks.
 
 A null, a missing end or a `low` above `high` is refused. So is an `ambient` that lies wholly inside the allowed range, ends included, even if there's no gap. With 2 to 8 °C allowed, 2 to 8 is refused and 2 to 8.0001 isn't.
 
@@ -98,7 +99,7 @@ If a logger ran before or after its leg, say when it traveled, and leave its fil
 
 `joined` and `left` are each a true time, which clock error doesn't move, or a window `[earliest, latest]`. They may lie outside the trip, and a missing one means no limit on that side.
 
-- **A logger may be aboard** from its earliest joining up to its latest leaving. What it shows is charged only then, including its silences and the time beyond an end that's out of range.
+- **A logger may be aboard** from its earliest joining up to its latest leaving. What it shows is charged only then, including its silences and the time beyond an end that's out of range. But what it shows then also widens `ambient` for gaps outside its leg.
 - **It's surely aboard** from its latest joining up to its earliest leaving. Only then does it, by itself, cover time or show that the shipment was certainly out of range.
 - **No reading is dropped.** An interval that straddles the end of a leg counts for the part inside.
 - **`replaces`,** in place of `joined`, names a logger whose leaving was this one's joining. At least one of the two is aboard all through that window. So a second there is covered if both logs surely cover it, and certainly out of range if both say so. Swaps may chain, and several loggers may replace one.
@@ -115,7 +116,7 @@ These are refused:
 ## Limits
 
 - **Each second of a handover's window is judged alone,** as with drifting clocks. The worst case may have a logger aboard at one second, off at the next and then aboard again. So a most can be higher, and a least lower, than any single handover time would give, and that can decide a hold. A narrower window helps.
-- **`ambient` applies from a gap's first second.** If a logger shows 30 °C as its leg ends, and `high` is 25, the gap that follows isn't charged to "above 25 °C", though the product needs time to cool.
+- **A log widens `ambient` for the whole trip.** One reading of 30 °C, with a `high` of 25, has every gap charged to "above 25 °C", even one that's days earlier.
 - **Legs are taken on trust.** A leg that's stated too short can leave out a real excursion, if another logger covers that time. The table of handovers shows how many readings were left out.
 - **Without a leg, a logger counts as aboard for the whole trip.** One that waited in a depot's fridge can then cover a real gap. One that's stopped on a warm dock is charged until arrival, and one that's started there is charged from departure, even if another logger was in range all that time.
 - **Without `readings`, a log that's cut at the end of a line can't be seen.** It passes for a shorter log, so an excursion in the lost part is missed if another logger covers that time.
@@ -128,20 +129,17 @@ These are refused:
 
 The proofs are about runs that finish, and count time in whole seconds. A *history* is one way that the trip could have gone: the temperature, the clocks and the loggers aboard at each second. It *fits* if it keeps to the logs and the rules above, as `fits` in [src/guarantees.stet](src/guarantees.stet) states exactly.
 
-Nothing can prove that the real history fits. A clock's error, a leg or `ambient` may be misstated. Even if they're all right, the proofs don't allow for:
-
-- A spike between two readings. Drift can put those further apart than `max_interval`, by twice the clock error.
-- A product that's still hotter or colder than `ambient` when its logger leaves it.
+Nothing can prove that the real history fits. A clock's error, a leg or `ambient` may be misstated. Even if they're all right, the proofs don't allow for a spike between two readings. Drift can put those further apart than `max_interval`, by twice the clock error.
 
 **A release is safe in every history that fits** ([src/guarantees.stet](src/guarantees.stet), [src/handovers.stet](src/handovers.stet), [src/shipment.stet](src/shipment.stet)).
 
-- In every history that fits, a released shipment is within every budget, whatever the clocks did within their bounds, and whatever the temperature was while no logger covered it. With `ambient`, that temperature is assumed to be in the allowed range, in the ambient range or between the two, unless a log shows otherwise.
+- In every history that fits, a released shipment is within every budget, whatever the clocks did within their bounds, and whatever the temperature was while no logger covered it. With `ambient`, that temperature is assumed to be in the allowed range, in the ambient range, in a band that a log may show during the trip, or somewhere between those.
 - Those histories include any handover times within the windows, so long as no logger left before its replacement joined.
 - In every history that fits, the time in each band and the total out of range are between the least and the most.
 - A band's most is exactly the time in which a logger aboard may show that band, together with the gaps unless `ambient` spares it. No second is charged to it twice, and no logger excuses what another shows.
 - If a reading that's out of range may have been taken aboard during the trip, even at its very start or end, its band's most is above zero.
 - If a log ends out of range, the rest of the trip is charged for as long as its logger may be aboard. That counts toward the most of the last reading's band, and of each band nearer the allowed range. The same goes for the time before a log that begins out of range.
-- A second at which a logger can't be aboard is covered and charged just as if that logger weren't listed.
+- A second at which a logger can't be aboard is covered and charged just as if that logger weren't listed, except that a gap there is also charged to the bands that its log widens `ambient` to.
 - With no legs, each log counts by itself at every second.
 
 **`ambient` only takes gaps off bands that it can't reach** ([src/ambient.stet](src/ambient.stet)).
@@ -151,6 +149,7 @@ Nothing can prove that the real history fits. A clock's error, a leg or `ambient
 - Whatever it is, some band is charged for all the gaps, unless the profile allows every temperature and so has no band.
 - A band's most is at least the time that the logs may show it, whatever `ambient` is.
 - Every gap is charged to each band that has an ambient temperature in it, and to each band on the way there from the allowed range.
+- Every gap is charged to each band that a log may show at any second of the trip while its logger may be aboard, and to each band on the way there.
 
 **A hold has a history that's over budget** ([src/extremes.stet](src/extremes.stet)).
 
@@ -177,7 +176,7 @@ The proofs stop at the figures. All that's printed after the report's first word
 
 ### Only tested
 
-- **From the text of the files to the whole report.** Drawn shipments, with up to four loggers and six bands, with and without legs, swaps and `ambient`, are run through the command and compared with a model that shares no code with it ([src/model.tests](src/model.tests)). This is what checks decoding JSON, CSV, times and temperatures, that no row is lost, that a log gets its own file's name, and that sound files are accepted. It also checks the report's words and figures, the history's order, the loggers that it names, what a gap is called, the lines that say a log begins or ends out of range, and the table of handovers with its counts.
+- **From the text of the files to the whole report.** Drawn shipments, with up to four loggers and six bands, with and without legs, swaps and `ambient`, are run through the command and compared with a model that shares no code with it ([src/model.tests](src/model.tests)). This is what checks decoding JSON, CSV, times and temperatures, that no row is lost, that a log gets its own file's name, and that sound files are accepted. It also checks the report's words and figures, the history's order, the loggers that it names, what a gap is called, when `ambient` is said to be widened, the lines that say a log begins or ends out of range, and the table of handovers with its counts.
 - **That `fits` says what this page says.** That model checks it, and so does a test that tries every pair of clocks on tiny shipments with no legs.
 - **Which files are refused,** beyond the rules above. Samples are cut or damaged at every byte, and read from a failing disk. A second column of Celsius is tried under drawn names, and each control character at each place in a log. Damage that leaves a sound file can't be seen, such as a changed digit, a decimal comma that spills into a named column, or a log with no `readings` that's cut at the end of a line.
 - **The built program,** on a million readings (test/run.sh).

@@ -65,6 +65,15 @@ pub proof fn no_shown_band_is_spared(shipment: Shipment, shown: Band, seen_at: I
         >= shipment.trip.each_second().count(second => shipment.may_be_uncovered(second))
     }
   }
+
+  prove every band in shipment.profile.bands {
+    if is_in_or_past(shown.range.low, band, shipment.profile.allowed) {
+      shipment.may_show(seen_at, shipment.profile.outward_from(band))
+        and not shipment.spares(band)
+        and shipment.most_time_in(band)
+          >= shipment.trip.each_second().count(second => shipment.may_be_uncovered(second))
+    }
+  }
 }
 
 // Some band pays for all the gaps. A profile has no band only if it allows every temperature.

@@ -34,9 +34,11 @@ pub proof fn all_stated_handovers_fit(shipment: Shipment, stays: [Stay], second:
   claim could_be_aboard(shipment, second, stays.map(stay => stay.has(second)))
 }
 
-// A second is judged the same if loggers that can't be aboard then are taken off the shipment.
+// A second is judged the same if loggers that can't be aboard then are taken off the shipment. The
+// one exception is a gap's charge to a band that only their logs kept from being spared.
 pub proof fn absent_loggers_change_nothing(shipment: Shipment, fewer: Shipment, second: Int) {
   require identical(fewer.profile, shipment.profile), fewer.ambient == shipment.ambient
+  require fewer.trip == shipment.trip
   require every logger in fewer.loggers { shipment.loggers.has(logger) }
   require every logger in shipment.loggers {
     fewer.loggers.has(logger)
@@ -48,7 +50,10 @@ pub proof fn absent_loggers_change_nothing(shipment: Shipment, fewer: Shipment, 
   claim fewer.must_be_out(second) == shipment.must_be_out(second)
   claim fewer.may_be_out(second) == shipment.may_be_out(second)
   claim every band in shipment.profile.bands {
-    fewer.may_be_in(second, band) == shipment.may_be_in(second, band)
+    is_widened_by_them = fewer.spares(band) and not shipment.spares(band)
+    shipment.may_be_in(second, band)
+        == (fewer.may_be_in(second, band)
+          or (is_widened_by_them and shipment.may_be_uncovered(second)))
       and fewer.must_be_in(second, band) == shipment.must_be_in(second, band)
   }
 }

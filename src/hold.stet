@@ -1,5 +1,5 @@
 // Works out why a shipment is held.
-import ./profile { Band }
+import ./profile { Band, Range }
 import ./shipment { Assessment, Charge, Shipment }
 
 // Splits the most of a band that could be over into three causes, in seconds.
@@ -8,19 +8,26 @@ pub data Reason { charge: Charge, readings: Int, gaps: Int, clock_error: Int }
 pub data Hold { reasons: List<Reason>, is_decided_by_clock_error: Bool }
 
 // "As stamped" takes every stamp to be right, and keeps the handovers' windows as given.
-spec fn is_logged_in(shipment: Shipment, second: Int, band: Band) -> Bool {
+spec fn is_logged_in(shipment: Shipment, second: Int, range: Range) -> Bool {
   any logger in shipment.loggers {
-    logger.leg.may_be_aboard(second) and logger.shows(second, band.range)
+    logger.leg.may_be_aboard(second) and logger.shows(second, range)
+  }
+}
+
+spec fn is_spared_as_stamped(shipment: Shipment, band: Band) -> Bool {
+  shipment.is_beyond_ambient(band) and not any second in shipment.trip.start..shipment.trip.end {
+    is_logged_in(shipment, second, shipment.profile.outward_from(band))
   }
 }
 
 spec fn is_charged_as_stamped(shipment: Shipment, second: Int, band: Band) -> Bool {
-  is_logged_in(shipment, second, band)
-    or not (shipment.spares(band) or shipment.has_witness(second, logger => logger.covers(second)))
+  is_logged_in(shipment, second, band.range)
+    or not (is_spared_as_stamped(shipment, band)
+      or shipment.has_witness(second, logger => logger.covers(second)))
 }
 
 spec fn time_logged_in(shipment: Shipment, band: Band) -> Int {
-  shipment.trip.each_second().count(second => is_logged_in(shipment, second, band))
+  shipment.trip.each_second().count(second => is_logged_in(shipment, second, band.range))
 }
 
 spec fn most_as_stamped(shipment: Shipment, band: Band) -> Int {
@@ -86,7 +93,7 @@ proof fn exact_clocks_charge_as_stamped(shipment: Shipment, exact: Shipment, ban
   }
 
   claim every second: Int {
-    exact.may_show(second, band.range) == is_logged_in(shipment, second, band)
+    exact.may_show(second, band.range) == is_logged_in(shipment, second, band.range)
   }
 
   claim every second: Int {

@@ -1027,7 +1027,7 @@ test "a reading beyond the ambient temperatures is charged, with its silence" wi
         HOLD: T
         Trip: 2027-03-01T08:00:00Z to 2027-03-01T09:00:00Z (1h)
         Allowed: 2 to 8 °C
-        Ambient: 10 to 25 °C
+        Ambient: 10 to 25 °C, widened to the bands that the logs show
 
         Band                  Budget  Least  Most  Standing
         below 0 °C                0s     0s    0s  nothing spent
@@ -1248,6 +1248,16 @@ test "heat that only clock error brings onto a leg has its gap put down to that"
 
         """,
     }
+  })
+}
+
+test "the report says that ambient was widened just when it was, even with no gap" with scenarios {
+  (peak, ending) = each(("25", ""), ("25.0001", ", widened to the bands that the logs show"))
+  with_tool(() => {
+    report = run_with_ambient(`{"low": 10, "high": 20}`, [
+      Traveler { readings: ["08:00 5", "08:15 5", "08:30 {peak}", "08:45 5", "09:00 5"] },
+    ]).stdout
+    expect report.contains("\nAmbient: 10 to 20 °C{ending}\n") and not report.contains("  gap ")
   })
 }
 

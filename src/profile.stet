@@ -202,6 +202,15 @@ fn bands_above(high: Celsius, steps: [Step]) -> List<Band> {
   bands
 }
 
+// Returns the band's temperatures, and all that are further from the allowed range on that side.
+pub fn Profile.outward_from(self, band: Band) -> Range {
+  if band.range.low > @allowed.high {
+    Range { low: band.range.low, high: hottest }
+  } else {
+    Range { low: absolute_zero, high: band.range.high }
+  }
+}
+
 pub fn Profile.name_of(self, band: Band) -> Text {
   Range { low, high } = band.range
   if low > @allowed.high {

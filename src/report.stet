@@ -33,13 +33,19 @@ fn heading(shipment: Shipment, assessment: Assessment) -> Text {
 
   verdict = if assessment.is_released() { "RELEASE" } else { "HOLD" }
   trip = shipment.trip
-  ambient = if shipment.ambient is some(range) { "Ambient: {range_text(range)}\n" } else { "" }
   """
     {verdict}: {printf.replace_control_chars(shipment.name)}
     Trip: {time_text(trip.start)} to {time_text(trip.end)} ({length_text(trip.seconds())})
     Allowed: {range_text(shipment.profile.allowed)}
-    {ambient}
+    {ambient_line(shipment)}
     """
+}
+
+fn ambient_line(shipment: Shipment) -> Text {
+  ambient = shipment.ambient else return ""
+  is_widened = shipment.profile.bands.any(band => shipment.is_widened_to(band))
+  ending = if is_widened { ", widened to the bands that the logs show" } else { "" }
+  "Ambient: {range_text(ambient)}{ending}\n"
 }
 
 fn budget_table(shipment: Shipment, assessment: Assessment) -> Text {
@@ -93,7 +99,7 @@ fn reasons_to_hold(shipment: Shipment, held: Hold) -> Text {
     text += "Clock error decides this: with exact clocks, every budget would be met.\n"
   }
 
-  if not shipment.gaps().spans.is_empty() {
+  if not shipment.gaps().is_empty() {
     text += if shipment.ambient is none {
       "In a gap the temperature could be anything, so every band is charged for it.\n"
     } else {

@@ -56,10 +56,15 @@ pub spec fn Shipment.is_ever_shown(self, range: Range) -> Bool {
 }
 
 // It's a colder band that lies wholly below the ambient temperatures, or a warmer one wholly above.
-pub spec fn Shipment.spares(self, band: Band) -> Bool {
+pub spec fn Shipment.is_beyond_ambient(self, band: Band) -> Bool {
   ambient = @ambient else return false
   (band.range.high < @profile.allowed.low and band.range.high < ambient.low)
     or (band.range.low > @profile.allowed.high and band.range.low > ambient.high)
+}
+
+// A product takes time to come back from what a log shows, and may have been there before.
+pub spec fn Shipment.spares(self, band: Band) -> Bool {
+  @is_beyond_ambient(band) and not @is_ever_shown(@profile.outward_from(band))
 }
 
 // With no logger, the shipment may be in any band that isn't spared.
@@ -195,13 +200,20 @@ fn Shipment.surely_out(self) -> TimeSet {
 }
 
 // In a gap, the product may pass through all that's between the allowed range and its surroundings.
-fn Shipment.can_gap_reach(self, band: Band) -> Bool {
-  claim result == not @spares(band)
+fn Shipment.can_ambient_reach(self, band: Band) -> Bool {
+  claim result == not @is_beyond_ambient(band)
 
   ambient = @ambient else return true
   allowed = @profile.allowed
   reach = Range { low: min(allowed.low, ambient.low), high: max(allowed.high, ambient.high) }
   reach.meets(band.range)
+}
+
+// A log shows this band or a further one, which is all that keeps it from being spared.
+pub fn Shipment.is_widened_to(self, band: Band) -> Bool {
+  claim result == (@is_beyond_ambient(band) and not @spares(band))
+
+  not @can_ambient_reach(band) and not @excursions(@profile.outward_from(band)).is_empty()
 }
 
 fn Shipment.charge(self, band: Band) -> Charge {
@@ -212,7 +224,8 @@ fn Shipment.charge(self, band: Band) -> Charge {
   elsewhere = @excursions_in_any(@profile.bands.filter(other => other != band))
   least = @surely_out().without(elsewhere, @trip).seconds_in(@trip)
   shown = @excursions(band.range)
-  charged = if @can_gap_reach(band) { shown.union(@gaps()) } else { shown }
+  can_gap_reach = @can_ambient_reach(band) or @is_widened_to(band)
+  charged = if can_gap_reach { shown.union(@gaps()) } else { shown }
   Charge { band, spent: Spent { least, most: charged.seconds_in(@trip) } }
 }
 

@@ -159,7 +159,28 @@ test "readings, silences and open ends are charged even beyond the ambient tempe
   summer = Range { low: 10, high: 15 }
   frozen = logger(0, 0, [5, -1, -1, 5])
   silent = Logger { ..frozen, max_interval: 9 }
-  expect assessed(50, 0, [frozen], summer).bounds() == [(10, 30), (0, 20), (0, 0)]
-  expect assessed(50, 0, [silent], summer).bounds() == [(0, 30), (0, 50), (0, 0)]
-  expect assessed(50, 0, [logger(0, 0, [5, -1])], summer).bounds() == [(0, 50), (0, 40), (0, 0)]
+  dying = logger(0, 0, [5, -1])
+  expect assessed(50, 0, [frozen], summer).bounds() == [(10, 50), (0, 20), (0, 0)]
+  expect assessed(50, 0, [silent], summer).bounds() == [(0, 50), (0, 50), (0, 0)]
+  expect assessed(50, 0, [dying], summer).bounds() == [(0, 50), (0, 40), (0, 0)]
+
+  // They're charged with no gap too.
+  steady = logger(0, 0, [5, 5, 5, 5, 5, 5])
+  expect assessed(50, 0, [frozen, steady], summer).bounds() == [(10, 30), (0, 0), (0, 0)]
+  expect assessed(50, 0, [silent, steady], summer).bounds() == [(0, 30), (0, 0), (0, 0)]
+  expect assessed(50, 0, [dying, steady], summer).bounds() == [(0, 50), (0, 0), (0, 0)]
+}
+
+const winter = Range { low: -5, high: 0 }
+
+test "gaps before and after a leg are charged to its band, and to those on the way there" {
+  leg = Leg { joined: window(20, 20), left: window(30, 30) }
+  expect assessed(50, 0, [on_leg("a", 20, leg)], winter).bounds() == [(0, 40), (0, 40), (10, 50)]
+  expect assessed(50, 0, [on_leg("a", 15, leg)], winter).bounds() == [(0, 40), (10, 50), (0, 0)]
+}
+
+test "heat before the trip is charged for a gap only if clock error could bring it inside" {
+  log: List<Celsius> = [12, 5, 5, 5]
+  expect assessed(50, 0, [logger(-11, 1, log)], winter).bounds() == [(0, 32), (0, 0), (0, 0)]
+  expect assessed(50, 0, [logger(-11, 2, log)], winter).bounds() == [(0, 33), (0, 34), (0, 0)]
 }

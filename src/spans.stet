@@ -30,6 +30,13 @@ pub type TimeSet { pub readonly spans: List<Span> }
 
 pub spec fn TimeSet.has(self, second: Int) -> Bool { any_has(@spans, second) }
 
+pub fn TimeSet.is_empty(self) -> Bool {
+  claim result == every second: Int { not @has(second) }
+
+  prove every span in @spans { @has(span.start) }
+  @spans.is_empty()
+}
+
 // The spans may be empty, overlap and come in any order.
 pub fn TimeSet.of(spans: [Span]) -> TimeSet {
   claim every second: Int { result.has(second) == any_has(spans, second) }

@@ -59,6 +59,11 @@ review 570h4m30s 0 "$left" "$joined" ', "ambient": {"low": 10, "high": 25}'
 grep -q '^below 2 °C .* nothing spent$' report
 grep -q '^above 8 °C .* 570h 4m 30s  at least 0s left$' report
 
+# The same gap in winter is still charged to the warm band, which the logs show.
+review 570h4m30s 1 "$left" "$joined" ', "ambient": {"low": -5, "high": 5}'
+grep -q '^Ambient: -5 to 5 °C, widened to the bands that the logs show$' report
+grep -q '^above 8 °C .* 570h 4m 30s  at least 0s left$' report
+
 rm b.csv
 review 583h52m 2
 test ! -s report
