@@ -1261,6 +1261,20 @@ test "the report says that ambient was widened just when it was, even with no ga
   })
 }
 
+fn identical_logs(first: Str, second: Str) -> CommandResult {
+  no_verdict("s.json: {first} and {second} are identical, so one may be a copy of the other")
+}
+
+test "a copy of a log can't pass for the logger that replaced it, or for one beside it"
+    with scenarios {
+  swapping = one_hour
+    .replace(`"a.csv",`, `"a.csv", "left": "2027-01-04T08:10:00Z",`)
+    .replace(`"b.csv",`, `"b.csv", "replaces": "a.csv",`)
+  with_tool(() => {
+    expect run_on(each(swapping[..], one_hour), steady, steady) == identical_logs("a.csv", "b.csv")
+  })
+}
+
 // Writes the files that this seed draws, runs the command on them, and returns what it printed.
 fn checked_against_the_model(
   seed: u64,
