@@ -24,6 +24,10 @@ fn read_text(file: cli.File) -> Text {
 }
 
 fn read_log(file: cli.File, shipment_text: Str) -> Log {
+  claim if succeeds {
+    any io.read(_, _) returned contents { contents == result.contents }
+  }
+
   contents = io.read(file.path()) catch e { fail NoVerdict { reason: e.unquoted() } }
   setting = file.setting()
   (path, after_folder) = setting.path_text().cut_last('/')
@@ -38,7 +42,7 @@ fn read_log(file: cli.File, shipment_text: Str) -> Log {
     fail NoVerdict { reason }
   }
 
-  Log { file: name, readings }
+  Log { file: name, contents, readings }
 }
 
 fn read_shipment(options: Options) -> Shipment {

@@ -1275,6 +1275,32 @@ test "a copy of a log can't pass for the logger that replaced it, or for one bes
   })
 }
 
+test "of three logs, any two that are identical are named, in any order" with scenarios {
+  files = ["a.csv", "b.csv", "c.csv"]
+  (original, duplicate) = each((0, 1), (0, 2), (1, 2))
+  order = each([0, 1, 2], [0, 2, 1], [1, 0, 2], [1, 2, 0], [2, 0, 1], [2, 1, 0])
+  with_tool(() => {
+    travelers = ["4", "5", "6"].map(last => Traveler { readings: ["08:00 5", "08:30 {last}"] })
+    expect run_with_legs(travelers).exit_code == 1
+
+    write_file(files[duplicate], read_file(files[original]) else panic("it was just written"))
+    pair = order.filter(i => i == original or i == duplicate).map(i => files[i])
+    expect run_command("s.json {order.map(i => files[i]).join(" ")}")
+      == identical_logs(pair[0], pair[1])
+  })
+}
+
+test "logs that differ at all are accepted, even with the same readings" with scenarios {
+  other = each(
+    "{steady}\n",
+    "\u{feff}{steady}",
+    steady.replace("\n", "\r\n"),
+    steady.replace("time", "Time"),
+    steady.replace("09:00:00Z,5", "09:00:00Z,5.0"),
+  )
+  with_tool(() => { expect run_on(one_hour, other, steady).exit_code == 0 })
+}
+
 // Writes the files that this seed draws, runs the command on them, and returns what it printed.
 fn checked_against_the_model(
   seed: u64,

@@ -54,8 +54,8 @@ data LoggerEntry {
 
 LoggerEntry is Json { null_is_none = false }
 
-// `file` is a name without its folder.
-pub data Log { file: Text, readings: List<Reading> }
+// `file` is a name without its folder, and `contents` is all of its bytes.
+pub data Log { file: Text, contents: List<u8>, readings: List<Reading> }
 
 pub type DescriptionError =
   | no_trip
@@ -184,6 +184,12 @@ spec fn are_as_listed(logs: [Log], entries: [LoggerEntry], trip: Span) -> Bool {
   }
 }
 
+spec fn are_all_different(logs: [Log]) -> Bool {
+  every i, log in logs {
+    every j in 0..i { logs[j].contents != log.contents }
+  }
+}
+
 // The logger may be aboard during the trip. Some clock error has its log end after its earliest
 // joining, and some has it begin before its latest leaving.
 spec fn may_have_traveled(logger: Logger, trip: Span) -> Bool {
@@ -207,6 +213,7 @@ spec fn describes(description: Description, logs: [Log], shipment: Shipment) -> 
     and shipment.ambient?.high == description.ambient?.high
     and match_up(description.loggers, logs)
     and are_as_listed(logs, description.loggers, shipment.trip)
+    and are_all_different(logs)
     and are_made_from(shipment.loggers, logs, description.loggers, shipment.profile.allowed)
     and every logger in shipment.loggers { may_have_traveled(logger, shipment.trip) }
 }

@@ -9,7 +9,7 @@ const sample = """
 
 fn logs(files: [Str]) -> List<Log> {
   readings = [0, 60].map(stamp => Reading { stamp, temperature: 5 })
-  files.map(file => Log { file, readings })
+  files.map(file => Log { file, contents: copy file.bytes, readings })
 }
 
 test "each logger gets its own bounds and each band its budget, in any order of files" {
