@@ -10,7 +10,7 @@ None.
 4. An excursion that one logger saw while it may have been aboard is never excused by another logger, and no temperature outside the allowed range is free.
 5. What was really spent is never below the least or above the most that's reported.
 6. A shipment is held only when the worst case really is over a budget. The worst case judges each second of a handover's window alone, as it does with drifting clocks. In a gap, it includes the bands of rule 13.
-7. A file that is missing, visibly damaged or ambiguous gets no verdict. "Visibly" leaves out only damage that nothing in the input could show.
+7. A file that is missing, visibly damaged or ambiguous gets no verdict, and nor does a log that's an exact copy of another. "Visibly" leaves out only damage that nothing in the input could show.
 8. A log that can't be from this trip or from its logger's leg, or has more or fewer readings than are listed for it, gets no verdict.
 9. A logger neither covers nor charges time when it can't be aboard. Its log bears on gaps outside its leg in one way only, which is rule 13.
 10. A shipment with no `joined`, `left` or `replaces` gets the answer that it would if there were no legs.
@@ -31,6 +31,7 @@ None.
 - A log is refused if its last line has no line break, since it may have been cut in the middle of a number.
 - A log is refused if a quoted cell has a line break, and either as many commas as a row or a time set off by commas or line breaks, since two stray quotes, such as ditto marks, may have swallowed readings.
 - A log is refused if the column after `celsius` has no name and one of its cells is just digits, since a decimal comma may have split the temperature.
+- Identical logs are named in the order of the command line, and only if the files have no other fault.
 - A column's name may be in any case, and a log is refused if two names differ only in case or in the spaces around them.
 - A log's blank lines are ignored. An unknown or repeated field in the shipment file is refused, and so is an arrival that isn't after the departure.
 - `readings` is written as an integer, so `null`, `"5"` and `5.0` are refused. A log with another number is refused with both numbers, even if it also lies outside the trip or has fewer than two.

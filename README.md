@@ -53,6 +53,7 @@ Each log is a CSV file with the columns `time` and `celsius`, like [example/truc
 A log is also refused if:
 
 - It has an ASCII control character anywhere (codes 0 to 31, and 127), other than a tab, carriage return or line feed. A failing drive or an interrupted copy can leave zero bytes where readings were.
+- It's identical to another log, byte for byte, with or without legs. One may be a copy, and then a logger was never read.
 
 The logs on the command line have to be exactly those in `loggers`, so that none is forgotten. A log is refused as outside the trip if its last stamp plus its clock error is at or before departure, or its first stamp minus its clock error is at or after arrival.
 
@@ -120,6 +121,7 @@ These are refused:
 - **Legs are taken on trust.** A leg that's stated too short can leave out a real excursion, if another logger covers that time. The table of handovers shows how many readings were left out.
 - **Without a leg, a logger counts as aboard for the whole trip.** One that waited in a depot's fridge can then cover a real gap. One that's stopped on a warm dock is charged until arrival, and one that's started there is charged from departure, even if another logger was in range all that time.
 - **Without `readings`, a log that's cut at the end of a line can't be seen.** It passes for a shorter log, so an excursion in the lost part is missed if another logger covers that time.
+- **A copy is caught only if it's exact.** Logs that differ at all are accepted, even with the same readings. So a copy that was saved again with other line ends passes for a second logger.
 - **Rows overwritten with ordinary text may be caught only by `readings`.** If the text begins and ends in an ignored column, the log just seems to have fewer rows.
 - **Other columns are ignored,** unless their names contain "celsius". So a second probe under a name such as `probe2` or `fahrenheit` goes unseen, and so does the 9 of `8,9` if it lands in a named column.
 
@@ -162,6 +164,7 @@ Nothing can prove that the real history fits. A clock's error, a leg or `ambient
 
 - The trip, the allowed range and `ambient` are as given. Each band has the edges and the budget that were given for it, and what lies beyond has a budget of zero. Every temperature is either allowed or in exactly one band.
 - The logs are exactly those that are listed, and each has the clock error, the longest interval and the leg that are listed under its name. A replacement joins in the window in which the other logger left.
+- No two logs are the same byte for byte.
 - Each log has a reading that its clock error could put after departure, and one that it could put before arrival. If a number of readings is listed for it, it has that many.
 - Each logger may be aboard at some second of the trip. Its clock error could put its last reading after its earliest joining, and its first before its latest leaving.
 - A log that's accepted has at least two readings, in rising order, and ends with a line break. It has no ASCII control character but tabs, carriage returns and line feeds. Its intervals run from each reading to the next, and hold just the temperatures between the two. Beyond an end, it shows just those between that reading and the allowed range, or none if the reading is allowed.

@@ -469,15 +469,13 @@ data Traveler {
 }
 
 // The logs are a.csv, b.csv and c.csv, from March 1. `opening` is the shipment file up to
-// "loggers".
+// "loggers". Each log ends in its own number of blank lines, so that no two are identical.
 fn run_with_travelers(opening: Str, max_interval: Str, travelers: [Traveler]) -> CommandResult {
   files = ["a.csv", "b.csv", "c.csv"]
   var entries = List<Text>()
   for i, traveler in travelers {
-    write_file(
-      files[i],
-      log(traveler.readings.map(reading => reading[..])).replace("01-04", "03-01"),
-    )
+    text = log(traveler.readings.map(reading => reading[..])).replace("01-04", "03-01")
+    write_file(files[i], text + "\n".repeat(i))
     entries.push("""
       \{"file": "{files[i]}", "clock_error": "{traveler.clock_error}",
        "max_interval": "{max_interval}"{traveler.leg}}

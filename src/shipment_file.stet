@@ -63,6 +63,7 @@ pub type DescriptionError =
   | ambient_is_all_allowed
   | listed_twice(file: Text)
   | given_twice(file: Text)
+  | identical_logs(first: Text, second: Text)
   | not_given(file: Text)
   | not_listed(file: Text)
   | miscounted(file: Text, listed: Int, found: Int)
@@ -83,6 +84,8 @@ pub DescriptionError is Shown {
         `"ambient" must reach outside the allowed range, or a gap would be free`
       :listed_twice(file) => "{file} is listed twice in \"loggers\""
       :given_twice(file) => "two of the logs are named {file}"
+      :identical_logs(first, second) =>
+        "{first} and {second} are identical, so one may be a copy of the other"
       :not_given(file) => "{file} is listed in \"loggers\", but that log wasn't given"
       :not_listed(file) => "the log {file} was given, but isn't listed in \"loggers\""
       :miscounted(file, listed, found) => "{file} is listed with {listed} readings, but has {found}"
@@ -239,6 +242,7 @@ pub fn parse(text: Str, logs: [Log]) -> Shipment {
   loggers = pair_up(description.loggers, logs, profile.allowed)
   check_logs(logs, description.loggers, trip)
   for logger in loggers { check_leg(logger, trip) }
+  check_for_copies(logs)
   Shipment { name: description.shipment, trip, profile, ambient, loggers }
 }
 
@@ -298,6 +302,23 @@ fn check_leg(logger: Logger, trip: Span) {
   if (logger.leg.joined is some(joining) and logger.last.stamp + error <= joining.earliest)
       or (logger.leg.left is some(leaving) and logger.first.stamp - error >= leaving.latest) {
     fail DescriptionError.outside_its_leg(logger.name)
+  }
+}
+
+fn check_for_copies(logs: [Log]) {
+  claim succeeds == are_all_different(logs)
+
+  var file_with = Map<[u8], Str>()
+  for at, log in logs {
+    invariant every contents, _ in file_with {
+      any earlier in logs[..at] { earlier.contents == contents }
+    }
+
+    if file_with.get(log.contents) is some(original) {
+      fail DescriptionError.identical_logs(original, log.file)
+    }
+
+    file_with[log.contents] = log.file
   }
 }
 

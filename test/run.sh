@@ -13,7 +13,9 @@ awk 'BEGIN {
           printf "2027-%02d-%02dT%02d:%02d:00Z,%d\n", month, day, hour, minute,
             (minute == 30 || minute == 31) ? 12 : 5
 }' > a.csv
-cp a.csv b.csv
+
+# A blank line keeps the second log from being refused as a copy.
+{ cat a.csv; echo; } > b.csv
 
 # Takes the budget for time above 8 °C, the exit code to expect, and any more fields for each logger
 # and for the shipment.
@@ -63,6 +65,11 @@ grep -q '^above 8 °C .* 570h 4m 30s  at least 0s left$' report
 review 570h4m30s 1 "$left" "$joined" ', "ambient": {"low": -5, "high": 5}'
 grep -q '^Ambient: -5 to 5 °C, widened to the bands that the logs show$' report
 grep -q '^above 8 °C .* 570h 4m 30s  at least 0s left$' report
+
+cp a.csv b.csv
+review 583h52m 2 2> complaint
+grep -q 'a.csv and b.csv are identical' complaint
+test ! -s report
 
 rm b.csv
 review 583h52m 2
