@@ -1299,6 +1299,17 @@ test "logs that differ at all are accepted, even with the same readings" with sc
   with_tool(() => { expect run_on(one_hour, other, steady).exit_code == 0 })
 }
 
+test "a temperature that a decimal comma has moved or split gets no verdict" with scenarios {
+  (columns, sound, spilled) =
+    each(("humidity,celsius,", "45,5,", "45,5,-20"), ("celsius,", "5,", "8,9°"))
+  a = log(["08:00 {sound}", "08:15 {sound}", "08:30 {spilled}", "09:00 {sound}"])
+  with_tool(() => {
+    expect run_on(one_hour, a.replace("celsius", columns)) == no_verdict(
+      "a.csv: line 4: a column with no name isn't blank, so a decimal comma may have split a number"
+    )
+  })
+}
+
 // Writes the files that this seed draws, runs the command on them, and returns what it printed.
 fn checked_against_the_model(
   seed: u64,
