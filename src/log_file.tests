@@ -186,6 +186,59 @@ test "whatever unnamed columns a log has, a temperature is read whole or refused
   expect complaint("{first}{split}\n") != "accepted"
 }
 
+const spilled =
+  "line 3: a column with no name isn't blank, so a decimal comma may have split a number"
+
+// In each row, @ stands for the time.
+fn two_rows(header: Str, first: Str, second: Str) -> Text {
+  """
+    {header}
+    {first.replace("@", "1970-01-01T00:01:00Z")}
+    {second.replace("@", "1970-01-01T00:02:00Z")}
+
+    """
+}
+
+test "a row whose cells a stray comma has pushed into a spare column is never read" {
+  (header, sound) = each(
+    ("time,celsius,", "@,-20.5,"),
+    ("time,humidity,celsius,", "@,45.5,-20.5,"),
+    ("Time, Humidity, Celsius, ", "@, 45.5, -20.5, "),
+    ("time,humidity,celsius,serial,", "@,45.5,-20.5,SN1,"),
+    ("celsius,time,,", "-20.5,@,,"),
+    (",time,humidity,celsius,,note,", "17,@,45.5,-20.5,,door open,"),
+  )
+  expect parse(two_rows(header, sound, sound)).map(reading => reading.temperature) == [-20.5, -20.5]
+
+  // The comma goes anywhere but at a cell's end, and the last cell makes way.
+  (row, _) = sound.cut_last(',')
+  unit = each("", "°")
+  for at, byte in row.bytes {
+    if byte == ',' { continue }
+    shifted = "{row[..at]},{row[at..]}{unit}"
+    expect (shifted, complaint(two_rows(header, sound, shifted))) == (shifted, spilled)
+  }
+}
+
+test "an unnamed column may hold anything left of the temperature, and only blanks right of it" {
+  name = each("", " ", "  ", "\u{a0}")
+  (cell, is_blank) =
+    each(("", true), ("  ", true), ("0", false), (" -", false), ("door open", false))
+  (header, row, is_right) = each(
+    ("#,time,celsius", "#,@,5", false),
+    ("time,#,celsius", "@,#,5", false),
+    ("celsius,#,time", "5,#,@", true),
+    ("celsius,time,#", "5,@,#", true),
+    ("time,celsius,note,#", "@,5,,#", true),
+  )
+  text = two_rows(header.replace("#", name), row.replace("#", ""), row.replace("#", cell))
+  if is_right and not is_blank {
+    expect complaint(text) == spilled
+  } else {
+    expect parse(text).map(reading => reading.temperature) == [5, 5]
+  }
+}
+
 test "a control character is refused wherever it is, with its line" {
   code = each(0..=127)
   if code is 9 | 10 | 13 | 32..=126 { return }
