@@ -30,7 +30,7 @@ None.
 - A log is refused if its times don't strictly rise, if it has fewer than two readings, or if a temperature is blank, isn't a number or is below absolute zero.
 - A log is refused if its last line has no line break, since it may have been cut in the middle of a number.
 - A log is refused if a quoted cell has a line break, and either as many commas as a row or a time set off by commas or line breaks, since two stray quotes, such as ditto marks, may have swallowed readings.
-- A log is refused if the column after `celsius` has no name and one of its cells is just digits, since a decimal comma may have split the temperature.
+- A column's name or a cell is blank if it has only whitespace of any kind, such as tabs or no-break spaces.
 - Identical logs are named in the order of the command line, and only if the files have no other fault.
 - A column's name may be in any case, and a log is refused if two names differ only in case or in the spaces around them.
 - A log's blank lines are ignored. An unknown or repeated field in the shipment file is refused, and so is an arrival that isn't after the departure.

@@ -53,6 +53,7 @@ Each log is a CSV file with the columns `time` and `celsius`, like [example/truc
 A log is also refused if:
 
 - It has an ASCII control character anywhere (codes 0 to 31, and 127), other than a tab, carriage return or line feed. A failing drive or an interrupted copy can leave zero bytes where readings were.
+- A column with no name, to the right of `celsius`, has a cell that isn't blank. A decimal comma may have split a number, and moved the temperature. A name or a cell of only spaces is blank. Unnamed columns to the left, such as row numbers, are accepted.
 - It's identical to another log, byte for byte, with or without legs. One may be a copy, and then a logger was never read.
 
 The logs on the command line have to be exactly those in `loggers`, so that none is forgotten. A log is refused as outside the trip if its last stamp plus its clock error is at or before departure, or its first stamp minus its clock error is at or after arrival.
@@ -123,7 +124,7 @@ These are refused:
 - **Without `readings`, a log that's cut at the end of a line can't be seen.** It passes for a shorter log, so an excursion in the lost part is missed if another logger covers that time.
 - **A copy is caught only if it's exact.** Logs that differ at all are accepted, even with the same readings. So a copy that was saved again with other line ends passes for a second logger.
 - **Rows overwritten with ordinary text may be caught only by `readings`.** If the text begins and ends in an ignored column, the log just seems to have fewer rows.
-- **Other columns are ignored,** unless their names contain "celsius". So a second probe under a name such as `probe2` or `fahrenheit` goes unseen, and so does the 9 of `8,9` if it lands in a named column.
+- **Other named columns are ignored,** unless their names contain "celsius". So a second probe under a name such as `probe2` or `fahrenheit` goes unseen, and so does the 9 of `8,9` if it lands in a named column.
 
 ## What's proved, and what's tested
 
@@ -181,7 +182,7 @@ The proofs stop at the figures. All that's printed after the report's first word
 
 - **From the text of the files to the whole report.** Drawn shipments, with up to four loggers and six bands, with and without legs, swaps and `ambient`, are run through the command and compared with a model that shares no code with it ([src/model.tests](src/model.tests)). This is what checks decoding JSON, CSV, times and temperatures, that no row is lost, that a log gets its own file's name, and that sound files are accepted. It also checks the report's words and figures, the history's order, the loggers that it names, what a gap is called, when `ambient` is said to be widened, the lines that say a log begins or ends out of range, and the table of handovers with its counts.
 - **That `fits` says what this page says.** That model checks it, and so does a test that tries every pair of clocks on tiny shipments with no legs.
-- **Which files are refused,** beyond the rules above. Samples are cut or damaged at every byte, and read from a failing disk. A second column of Celsius is tried under drawn names, and each control character at each place in a log. Damage that leaves a sound file can't be seen, such as a changed digit, a decimal comma that spills into a named column, or a log with no `readings` that's cut at the end of a line.
+- **Which files are refused,** beyond the rules above. Samples are cut or damaged at every byte, and read from a failing disk. A second column of Celsius is tried under drawn names, each control character at each place in a log, and a stray comma at each place in a row. Damage that leaves a sound file can't be seen, such as a changed digit, a decimal comma that spills into a named column, or a log with no `readings` that's cut at the end of a line.
 - **The built program,** on a million readings (test/run.sh).
 
 ### Checked at run time

@@ -15,7 +15,7 @@ pub type LogError =
   | not_utf8
   | out_of_order(line: Int)
   | reading_in_quotes(line: Int)
-  | split_temperature(line: Int)
+  | spilled_cell(line: Int)
   | unread_probe(column: Text)
   | repeated_probe(line: Int, first: Text, second: Text)
   | too_few_readings(found: Int)
@@ -30,8 +30,8 @@ pub LogError is Shown {
       :out_of_order(line) => "line {line}: the time isn't later than the one before it"
       :reading_in_quotes(line) =>
         "line {line}: a quote runs over a line break and may hide a reading"
-      :split_temperature(line) =>
-        "line {line}: the temperature may have been split at a decimal comma"
+      :spilled_cell(line) =>
+        "line {line}: a column with no name isn't blank, so a decimal comma may have split a number"
       :unread_probe(column) =>
         "the column \"{column}\" may hold temperatures, but only \"celsius\" is read"
       :repeated_probe(line, first, second) =>
@@ -56,13 +56,17 @@ pub fn parse(contents: [u8]) -> List<Reading> {
   var readings = List<Reading>(), reader = csv.named_reader(text, ',')
   columns = reader.names.size
   reader.rename_columns(name => unicode.name_key(name))
+  spare = spare_columns(reader.names)
   while reader.next() {
     if reader.row.any(cell => may_hide_a_reading(cell, columns)) {
       fail LogError.reading_in_quotes(reader.line)
     }
 
+    if spare.any(column => not reader.row[column].is_blank()) {
+      fail LogError.spilled_cell(reader.line)
+    }
+
     row = reader.decode<Row>(csv.RecordOptions { trim_cells: true })
-    if may_have_split_temperature(reader) { fail LogError.split_temperature(reader.line) }
     if readings.last() is some(previous) and row.time.second <= previous.stamp {
       fail LogError.out_of_order(reader.line)
     }
@@ -118,10 +122,10 @@ fn may_hide_a_reading(cell: Str, columns: Int) -> Bool {
     or cell.lines().any(line => line.split(',').any(part => Instant.read(part.trim()) is not none))
 }
 
-// If there's a spare column after the temperature, 8,9 fits in the row, and would be read as 8.
-fn may_have_split_temperature(reader: csv.Reader) -> Bool {
-  column = reader.names.find("celsius") else panic("the row was decoded")
-  if reader.names.get(column + 1) != "" { return false }
-  spare = reader.row[column + 1].trim()
-  not spare.is_empty() and spare.bytes.all(byte => byte.is_digit())
+// Returns the unnamed columns to the right of the temperature. They leave room in a row for a
+// number that's split at a decimal comma, so 8,9 would be read as 8, or a humidity's 45,5 as 5 °C.
+fn spare_columns(names: [Text]) -> List<Int> {
+  celsius = names.find("celsius") else return []
+  columns = List.filled_by(names.size, column => column)
+  columns[celsius + 1..].filter(column => names[column].is_blank())
 }

@@ -163,9 +163,12 @@ test "a column's name may be in any case" {
     == [Reading { stamp: 60, temperature: 5 }, Reading { stamp: 120, temperature: 9 }]
 }
 
+const spilled =
+  "line 3: a column with no name isn't blank, so a decimal comma may have split a number"
+
 test "a decimal comma can't spill into a spare column" {
   text = "time,celsius,\n1970-01-01T00:01:00Z,5,\n1970-01-01T00:02:00Z,8,9\n"
-  expect complaint(text) == "line 3: the temperature may have been split at a decimal comma"
+  expect complaint(text) == spilled
 }
 
 test "whatever unnamed columns a log has, a temperature is read whole or refused" {
@@ -174,7 +177,7 @@ test "whatever unnamed columns a log has, a temperature is read whole or refused
     ("time, celsius, ,", "@, #,,"),
     ("celsius,,time", "#,,@"),
     (",time,celsius,,note", "17,@,#,,42"),
-    ("time,celsius,,", "@,#,,door open"),
+    ("time,celsius,,note", "@,#,,door open"),
   )
   temperature: Celsius = each(8, 8.9, 8.0001, -20.5)
   first = "{header}\n{row.replace("@", "1970-01-01T00:01:00Z").replace("#", "5")}\n"
@@ -185,9 +188,6 @@ test "whatever unnamed columns a log has, a temperature is read whole or refused
   split = next.replace(each("#", "#,"), "{temperature}".replace(".", ","))
   expect complaint("{first}{split}\n") != "accepted"
 }
-
-const spilled =
-  "line 3: a column with no name isn't blank, so a decimal comma may have split a number"
 
 // In each row, @ stands for the time.
 fn two_rows(header: Str, first: Str, second: Str) -> Text {
