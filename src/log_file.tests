@@ -239,6 +239,14 @@ test "an unnamed column may hold anything left of the temperature, and only blan
   }
 }
 
+test "several names of just spaces are all blank, and aren't taken for a repeated name" {
+  header = "{each("", "\u{feff}", "\r\n")} , ,time, celsius, , "
+  sound = "1, 2,@, 5, , "
+  expect parse(two_rows(header, sound, sound)).map(reading => reading.temperature) == [5, 5]
+  expect complaint(two_rows(header, sound, "1, 2,@, 8, ,9"))
+    == spilled.replace("3", "{3 + header.count("\n")}")
+}
+
 test "a control character is refused wherever it is, with its line" {
   code = each(0..=127)
   if code is 9 | 10 | 13 | 32..=126 { return }
