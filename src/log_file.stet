@@ -53,7 +53,8 @@ pub fn parse(contents: [u8]) -> List<Reading> {
 
   text = text_of(contents)
   check_header(text)
-  var readings = List<Reading>(), reader = csv.named_reader(text, ',')
+  tidied = with_blank_names_emptied(text)
+  var readings = List<Reading>(), reader = csv.named_reader(tidied else text, ',')
   columns = reader.names.size
   reader.rename_columns(name => unicode.name_key(name))
   spare = spare_columns(reader.names)
@@ -111,6 +112,21 @@ fn check_header(text: Str) {
   if probes.size > 1 {
     fail LogError.repeated_probe(header.line, probes[0], probes[1])
   }
+}
+
+// A named reader would take two names of just spaces for a repeat. Returns none if there aren't
+// two. A name with a line break is left alone, so that the lines keep their numbers.
+fn with_blank_names_emptied(text: Str) -> Text? {
+  var header = csv.reader(text, ','), changes = List<csv.Change>()
+  if not header.next() { return none }
+  for column, name in header.row {
+    if name.is_blank() and not name.is_empty() and not name.has('\n') {
+      changes.push(:set(header.row_number, column, ""))
+    }
+  }
+
+  if changes.size < 2 { return none }
+  csv.with_changes(text, csv.Writer.for_programs(','), changes)
 }
 
 // Two stray quotes, such as ditto marks in a column of notes, turn the rows between them into one
