@@ -32,7 +32,7 @@ None.
 - A log is refused if a quoted cell has a line break, and either as many commas as a row or a time set off by commas or line breaks, since two stray quotes, such as ditto marks, may have swallowed readings.
 - A column's name or a cell is blank if it has only whitespace of any kind, such as tabs or no-break spaces.
 - Identical logs are named in the order of the command line, and only if the files have no other fault.
-- A column's name may be in any case, and a log is refused if two names differ only in case or in the spaces around them.
+- A column's name may be in any case, and a log is refused if two names differ only in case or in the spaces around them. Any number of names may be blank.
 - A log's blank lines are ignored. An unknown or repeated field in the shipment file is refused, and so is an arrival that isn't after the departure.
 - `readings` is written as an integer, so `null`, `"5"` and `5.0` are refused. A log with another number is refused with both numbers, even if it also lies outside the trip or has fewer than two.
 - A length of time is refused if it uses `ns`, or has a digit that could stand for less than a microsecond.

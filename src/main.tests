@@ -1310,6 +1310,55 @@ test "a temperature that a decimal comma has moved or split gets no verdict" wit
   })
 }
 
+test "files that only just escape each refusal get their verdict" with scenarios {
+  with_tool(() => {
+    for i, file in ["a.csv", "b.csv"] {
+      var text = ",time,celsius,note,\r\n"
+      for row, time in ["08:00", "08:15", "08:30"] {
+        text += "{row},2027-03-01T{time}:00Z,5,serial\t{i + 1}, \r\n"
+      }
+
+      write_file(file, text)
+    }
+
+    write_file(
+      "s.json",
+      """
+        \{"shipment": "T", "departed": {at("08:00")}, "arrived": {at("09:00")},
+         "allowed": \{"low": 2, "high": 8}, "ambient": \{"low": 2, "high": 8.0001},
+         "colder": [\{"down_to": 0, "budget": "1h"}],
+         "warmer": [\{"up_to": 15, "budget": "2h"}, \{"up_to": 25, "budget": "1h"}],
+         "loggers": [\{"file": "a.csv", "clock_error": "0s", "max_interval": "15m"},
+                     \{"file": "b.csv", "clock_error": "0s", "max_interval": "15m"}]}
+        """,
+    )
+    expect run_command("s.json a.csv b.csv") == CommandResult {
+      stdout: """
+        RELEASE: T
+        Trip: 2027-03-01T08:00:00Z to 2027-03-01T09:00:00Z (1h)
+        Allowed: 2 to 8 °C
+        Ambient: 2 to 8.0001 °C
+
+        Band                  Budget  Least  Most  Standing
+        below 0 °C                0s     0s    0s  nothing spent
+        below 2 down to 0 °C      1h     0s    0s  nothing spent
+        above 8 up to 15 °C       2h     0s   30m  at least 1h 30m left
+        above 15 up to 25 °C      1h     0s    0s  nothing spent
+        above 25 °C               0s     0s    0s  nothing spent
+        Total out of range               0s   30m
+
+        Earliest start        Latest end            Up to  What may have happened
+        2027-03-01T08:30:00Z  2027-03-01T09:00:00Z    30m  gap in the logs, after a.csv and b.csv
+
+        Logger  First reading         Last reading          Clock error  Max interval
+        a.csv   2027-03-01T08:00:00Z  2027-03-01T08:30:00Z           0s           15m
+        b.csv   2027-03-01T08:00:00Z  2027-03-01T08:30:00Z           0s           15m
+
+        """,
+    }
+  })
+}
+
 // Writes the files that this seed draws, runs the command on them, and returns what it printed.
 fn checked_against_the_model(
   seed: u64,
