@@ -148,6 +148,13 @@ test "whatever a second column of Celsius is called, the log is refused by that 
   name = "{before}{word}{after}"
   reason = complaint(with_column(name, each(0..=2)))
 
+  // A control character is refused first, wherever it is.
+  if name.bytes.find_where(byte => byte is 0..=8 | 11 | 12 | 14..=31 | 127) is some(at) {
+    line = name[..at].count("\n") + 1
+    expect reason == "line {line}: there's a control character, so the file may be damaged"
+    return
+  }
+
   // A name of several lines may be refused sooner, as the work of stray quotes.
   expect reason.contains("\"{name}\"") or (name.has('\n') and reason.ends_with("hide a reading"))
 }
