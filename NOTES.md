@@ -5,23 +5,16 @@ None.
 
 ## Rules that must always hold
 1. A shipment is never released if any clock error and handover times within the stated bounds could put it over a budget.
-2. Time that no logger covered, or that might be hiding at a handover, is never assumed safe. Every gap is charged to some band, whatever `ambient` says, and is in the total and the history. (A product that's allowed every temperature has no band to charge.)
-3. Loggers that ran side by side never charge a budget twice for the same minutes.
-4. An excursion that one logger saw while it may have been aboard is never excused by another logger, and no temperature outside the allowed range is free.
-5. What was really spent is never below the least or above the most that's reported.
-6. A shipment is held only when the worst case really is over a budget. The worst case judges each second of a handover's window alone, as it does with drifting clocks. In a gap, it includes the bands of rule 13.
-7. A file that is missing, visibly damaged or ambiguous gets no verdict, and nor does a log that's an exact copy of another. "Visibly" leaves out only damage that nothing in the input could show.
-8. A log that can't be from this trip or from its logger's leg, or has more or fewer readings than are listed for it, gets no verdict.
-9. A logger neither covers nor charges time when it can't be aboard. Its log bears on gaps outside its leg in one way only, which is rule 13.
-10. A shipment with no `joined`, `left` or `replaces` gets the answer that it would if there were no legs.
-11. Giving `ambient` never raises a band's most, and never changes its least. What a log shows is charged even beyond it.
-12. A shipment without `ambient` has each gap charged to every band.
-13. A gap is never spared a band that the history shows for a log, or one between that band and the allowed range.
+2. A shipment is held only when the worst case really is over a budget. The worst case judges each second of a handover's window alone, as it does with drifting clocks.
+3. What was really spent is never below the least or above the most that's reported.
+4. Loggers that ran side by side never charge a budget twice for the same minutes.
+5. An excursion that one logger saw while it may have been aboard is never excused by another logger or by `ambient`, even if the log begins or ends in it. No temperature outside the allowed range is free.
+6. A logger neither covers nor charges time when it can't be aboard. Outside its leg, its log bears only on which bands a gap is charged to.
+7. A gap is never assumed safe, even one that might only be hiding at a handover. It's in the total and the report, and the worst case charges it to every band that `ambient` doesn't spare. Sparing is all that `ambient` does, so it never raises a most or changes a least. It never spares a band that the report shows for a log, or one between that band and the allowed range, and it never spares them all. (A product that's allowed every temperature has no band to charge.)
+8. Doubtful input gets no verdict. That's a file that is missing, ambiguous or visibly damaged, or a log that's an exact copy of another, can't be from this trip or from its logger's leg, or has more or fewer readings than are listed for it. "Visibly" leaves out only damage that nothing in the input could show.
 
 ## Other rules that a user would notice
-- A clock may drift: it may be off by a different amount at each moment, within its bound. So each excursion may be longer than logged by twice the bound.
 - Each budget is for the time in its own band alone. Time in a far band doesn't spend a nearer band's budget.
-- When loggers side by side show different bands, the time counts toward the most of each band, toward the least of neither, and once in the total.
 - A hold has its line on how gaps are charged whenever the trip may have a gap, even if `ambient` spares every band that it's held for.
 - A leg or a window includes its first second and not its last, so a logger that left at 08:30 and one that joined at 08:30 leave no gap and share no second.
 - Only `replaces` makes a swap. Two loggers that just give the same window may both be off the shipment in it.
@@ -37,6 +30,6 @@ None.
 - `readings` is written as an integer, so `null`, `"5"` and `5.0` are refused. A log with another number is refused with both numbers, even if it also lies outside the trip or has fewer than two.
 - A length of time is refused if it uses `ns`, or has a digit that could stand for less than a microsecond.
 - `max_interval` is compared with the stamps as written. A longer silence covers nothing, but an excursion at either end of it may have lasted all through it, even while another logger was in range.
-- Rule 4 holds even if the log begins or ends in the excursion. The time beyond that end is a silence of that logger, and a hold counts it under "Readings". Where some clock error puts any of it inside the trip while that logger may be aboard, a line under the table of loggers says so, in that table's order, with a log's beginning before its end. The line says "when it joined" if the earliest joining is after departure, and "until it left" if the latest leaving is before arrival.
+- A hold counts the time beyond a log's end that's out of range under "Readings". Where some clock error puts any of it inside the trip while that logger may be aboard, a line under the table of loggers says so, in that table's order, with a log's beginning before its end. The line says "when it joined" if the earliest joining is after departure, and "until it left" if the latest leaving is before arrival.
 - Time that's stamped outside the trip or its logger's leg is charged only as far as clock error could bring it inside.
 - The report gives all times in UTC, and lists the loggers by their first reading.
