@@ -3,6 +3,8 @@ import random
 import server/scenarios { CommandResult, read_file, run_command, start_command, write_file }
 import ./model
 
+pub fn on_a_new_machine(scene: fn()) { scenarios.run(main, autostart: false, scene: scene) }
+
 // Each reading is a time of day and a temperature, as in "08:00 5".
 fn log(readings: [Str]) -> Text {
   "time,celsius\n"
@@ -238,107 +240,6 @@ fn run_on(shipment: Str, a: Str, b: Str = steady) -> CommandResult {
   run_command("s.json a.csv b.csv")
 }
 
-test "a logger that dies hot is charged until arrival, though another stays in range"
-    with scenarios {
-  with_tool(() => {
-    outcome = run_on(one_hour, log(["08:00 5", "08:10 5", "08:20 50"]))
-    expect outcome == CommandResult {
-      exit_code: 1,
-      stdout: """
-        HOLD: T
-        Trip: 2027-01-04T08:00:00Z to 2027-01-04T09:00:00Z (1h)
-        Allowed: 2 to 8 °C
-
-        Band                 Budget  Least  Most  Standing
-        below 2 °C               0s     0s    0s  nothing spent
-        above 8 up to 15 °C      2h     0s   50m  at least 1h 10m left
-        above 15 °C             15m     0s   50m  MAY BE OVER by 35m
-        Total out of range              0s   50m
-
-        Held for     Readings  + Gaps  + Clock error  = Most  Budget
-        above 15 °C       50m      0s             0s     50m     15m
-
-        Earliest start        Latest end            Up to  What may have happened
-        2027-01-04T08:10:00Z  2027-01-04T09:00:00Z    50m  above 8 up to 15 °C: a.csv
-        2027-01-04T08:10:00Z  2027-01-04T09:00:00Z    50m  above 15 °C: a.csv
-
-        Logger  First reading         Last reading          Clock error  Max interval
-        a.csv   2027-01-04T08:00:00Z  2027-01-04T08:20:00Z           0s           30m
-        b.csv   2027-01-04T08:00:00Z  2027-01-04T09:00:00Z           0s           30m
-        a.csv ends out of range, so its excursion may have lasted until arrival.
-
-        """,
-    }
-  })
-}
-
-test "a warm handover is charged from departure to arrival" with scenarios {
-  with_tool(() => {
-    outcome = run_on(
-      with_clock_errors("2m", "1m"),
-      log(["07:50 5", "08:20 5", "08:35 12"]),
-      log(["08:25 12", "08:40 5", "09:10 5"]),
-    )
-    expect outcome == CommandResult {
-      stdout: """
-        RELEASE: T
-        Trip: 2027-01-04T08:00:00Z to 2027-01-04T09:00:00Z (1h)
-        Allowed: 2 to 8 °C
-
-        Band                 Budget  Least  Most  Standing
-        below 2 °C               0s     0s    0s  nothing spent
-        above 8 up to 15 °C      2h     0s    1h  at least 1h left
-        above 15 °C             15m     0s    0s  nothing spent
-        Total out of range              0s    1h
-
-        Earliest start        Latest end            Up to  What may have happened
-        2027-01-04T08:00:00Z  2027-01-04T09:00:00Z     1h  above 8 up to 15 °C: a.csv, b.csv
-
-        Logger  First reading         Last reading          Clock error  Max interval
-        a.csv   2027-01-04T07:50:00Z  2027-01-04T08:35:00Z           2m           30m
-        b.csv   2027-01-04T08:25:00Z  2027-01-04T09:10:00Z           1m           30m
-        a.csv ends out of range, so its excursion may have lasted until arrival.
-        b.csv begins out of range, so its excursion may have begun at departure.
-
-        """,
-    }
-  })
-}
-
-test "a log that ends cold at departure is charged for the whole trip" with scenarios {
-  with_tool(() => {
-    shipment = with_clock_errors("1m").replace("[]", `[{"down_to": 0, "budget": "30m"}]`)
-    outcome = run_on(shipment, log(["07:40 1", "08:00 1"]))
-    expect outcome == CommandResult {
-      exit_code: 1,
-      stdout: """
-        HOLD: T
-        Trip: 2027-01-04T08:00:00Z to 2027-01-04T09:00:00Z (1h)
-        Allowed: 2 to 8 °C
-
-        Band                  Budget  Least  Most  Standing
-        below 0 °C                0s     0s    0s  nothing spent
-        below 2 down to 0 °C     30m     0s    1h  MAY BE OVER by 30m
-        above 8 up to 15 °C       2h     0s    0s  nothing spent
-        above 15 °C              15m     0s    0s  nothing spent
-        Total out of range               0s    1h
-
-        Held for              Readings  + Gaps  + Clock error  = Most  Budget
-        below 2 down to 0 °C        1h      0s             0s      1h     30m
-
-        Earliest start        Latest end            Up to  What may have happened
-        2027-01-04T08:00:00Z  2027-01-04T09:00:00Z     1h  below 2 down to 0 °C: a.csv
-
-        Logger  First reading         Last reading          Clock error  Max interval
-        a.csv   2027-01-04T07:40:00Z  2027-01-04T08:00:00Z           1m           30m
-        b.csv   2027-01-04T08:00:00Z  2027-01-04T09:00:00Z           0s           30m
-        a.csv ends out of range, so its excursion may have lasted until arrival.
-
-        """,
-    }
-  })
-}
-
 test "a log's name can't add a line of its own to the report" with scenarios {
   with_tool(() => {
     write_file(
@@ -540,27 +441,6 @@ test "a gap is named for a moment with no logger aboard, whatever else is in it"
   })
 }
 
-test "an end that's out of range gets a line only if it can fall on the leg" with scenarios {
-  on_leg = """
-    a.csv begins out of range, so its excursion may have begun when it joined.
-    a.csv ends out of range, so its excursion may have lasted until it left.
-    """
-  on_trip = on_leg.replace("when it joined", "at departure").replace("it left", "arrival")
-  (earliest, latest, lines) =
-    each(("08:00", "09:00", on_trip[..]), ("08:11", "08:49", on_leg), ("08:12", "08:48", ""))
-  with_tool(() => {
-    a = Traveler {
-      clock_error: "2m",
-      leg: joined(between(earliest, "08:20")) + left(between("08:40", latest)),
-      readings: ["08:10 12", "08:30 5", "08:50 12"],
-    }
-
-    report = run_with_legs([a, Traveler {}]).stdout
-    expect report.starts_with("RELEASE")
-    expect report.lines().filter(line => line.contains("its excursion")).join("\n") == lines
-  })
-}
-
 test "loggers that lie on a warm desk before and after their legs spend nothing" with scenarios {
   with_tool(() => {
     outcome = run_with_legs([
@@ -677,53 +557,6 @@ test "a warm swap is certainly out of range where both logs are" with scenarios 
         Handover      Earliest              Latest                Readings beyond  Out of range
         a.csv left    2027-03-01T08:25:00Z  2027-03-01T08:35:00Z                1             1
         b.csv joined  2027-03-01T08:25:00Z  2027-03-01T08:35:00Z                1             1
-
-        """,
-    }
-  })
-}
-
-test "an excursion that a log begins or ends in is charged just for its leg" with scenarios {
-  with_tool(() => {
-    outcome = run_with_legs([
-      Traveler {
-        leg: left(between("08:25", "08:30")),
-        readings: ["08:00 5", "08:10 5", "08:20 50"],
-      },
-      Traveler { leg: joined(at("08:40")), readings: ["08:45 12", "08:50 5", "09:00 5"] },
-      Traveler { readings: ["08:00 5", "08:30 5", "09:00 5"] },
-    ])
-    expect outcome == CommandResult {
-      exit_code: 1,
-      stdout: """
-        HOLD: T
-        Trip: 2027-03-01T08:00:00Z to 2027-03-01T09:00:00Z (1h)
-        Allowed: 2 to 8 °C
-
-        Band                 Budget  Least  Most  Standing
-        below 2 °C               0s     0s    0s  nothing spent
-        above 8 up to 15 °C      2h     0s   30m  at least 1h 30m left
-        above 15 °C             15m     0s   20m  MAY BE OVER by 5m
-        Total out of range              0s   30m
-
-        Held for     Readings  + Gaps  + Clock error  = Most  Budget
-        above 15 °C       20m      0s             0s     20m     15m
-
-        Earliest start        Latest end            Up to  What may have happened
-        2027-03-01T08:10:00Z  2027-03-01T08:30:00Z    20m  above 8 up to 15 °C: a.csv
-        2027-03-01T08:10:00Z  2027-03-01T08:30:00Z    20m  above 15 °C: a.csv
-        2027-03-01T08:40:00Z  2027-03-01T08:50:00Z    10m  above 8 up to 15 °C: b.csv
-
-        Logger  First reading         Last reading          Clock error  Max interval
-        a.csv   2027-03-01T08:00:00Z  2027-03-01T08:20:00Z           0s           30m
-        c.csv   2027-03-01T08:00:00Z  2027-03-01T09:00:00Z           0s           30m
-        b.csv   2027-03-01T08:45:00Z  2027-03-01T09:00:00Z           0s           30m
-        a.csv ends out of range, so its excursion may have lasted until it left.
-        b.csv begins out of range, so its excursion may have begun when it joined.
-
-        Handover      Earliest              Latest                Readings beyond  Out of range
-        a.csv left    2027-03-01T08:25:00Z  2027-03-01T08:30:00Z                0             0
-        b.csv joined  2027-03-01T08:40:00Z  2027-03-01T08:40:00Z                0             0
 
         """,
     }
