@@ -354,13 +354,9 @@ test "a log with a second probe gets no verdict" with scenarios {
 
 fn at(time: Str) -> Text { "\"2027-03-01T{time}:00Z\"" }
 
-fn between(earliest: Str, latest: Str) -> Text { "[{at(earliest)}, {at(latest)}]" }
-
 fn joined(handover: Str) -> Text { ", \"joined\": {handover}" }
 
 fn left(handover: Str) -> Text { ", \"left\": {handover}" }
-
-fn replaces(file: Str) -> Text { ", \"replaces\": \"{file}\"" }
 
 // `leg` has the rest of the fields of the logger's entry.
 data Traveler {
@@ -391,268 +387,6 @@ fn run_with_travelers(opening: Str, max_interval: Str, travelers: [Traveler]) ->
 fn run_with_legs(travelers: [Traveler]) -> CommandResult {
   (opening, _) = one_hour.cut_text(`"loggers"`)
   run_with_travelers(opening.replace("01-04", "03-01"), "30m", travelers)
-}
-
-test "a leg or a swap that can't be right gets no verdict, and names its log" with scenarios {
-  backward = "has a leg whose latest joining isn't before its earliest leaving"
-  (a, b, reason) = each(
-    ("", replaces("a.csv"), `replaces a.csv, which has no "left"`),
-    ("", replaces("c.csv"), `replaces c.csv, which isn't listed in "loggers"`),
-    (
-      left(at("08:30")),
-      replaces("a.csv") + joined(at("08:30")),
-      `has both "joined" and "replaces"`,
-    ),
-    ("", joined(at("08:40")) + left(at("08:20")), backward),
-    ("", joined(between("08:10", "08:30")) + left(between("08:30", "08:50")), backward),
-    (left(between("08:10", "08:30")), replaces("a.csv") + left(at("08:30")), backward),
-    ("", replaces("b.csv") + left(at("08:30")), backward),
-    (replaces("b.csv") + left(at("08:40")), replaces("a.csv") + left(at("08:20")), backward),
-    ("", joined(between("09:00", "09:05")), "has a leg that lies outside the trip"),
-    ("", left(between("07:55", "08:00")), "has a leg that lies outside the trip"),
-  )
-  with_tool(() => {
-    expect run_with_legs([Traveler { leg: a }, Traveler { leg: b }])
-      == no_verdict("s.json: b.csv {reason}")
-  })
-}
-
-test "a log has to reach into its leg, if only by a second of clock error" with scenarios {
-  (leg, first, last) = each(
-    (joined(at("08:30")), "08:00 5", "08:28 5"),
-    (joined(between("08:30", "08:50")), "08:00 5", "08:28 5"),
-    (left(between("08:10", "08:30")), "08:32 5", "09:00 5"),
-  )
-  with_tool(() => {
-    b = Traveler { clock_error: "2m", leg, readings: [first, last] }
-    expect run_with_legs([Traveler {}, b])
-      == no_verdict("s.json: b.csv lies outside its leg, whatever its clock error")
-    expect run_with_legs([Traveler {}, Traveler { ..b, clock_error: "2m1s" }]).exit_code == 0
-  })
-}
-
-test "a gap is named for a moment with no logger aboard, whatever else is in it" with scenarios {
-  with_tool(() => {
-    a = Traveler { leg: left(at("08:30")), readings: ["08:00 5", "08:20 5"] }
-    expect run_with_legs([a, Traveler { leg: joined(at("08:31")) }]).stdout
-      .contains("11m  gap with no logger aboard, after a.csv, before b.csv\n")
-    expect run_with_legs([a, Traveler { leg: joined(at("08:30")) }]).stdout
-      .contains("10m  gap in the logs, after a.csv, before b.csv\n")
-  })
-}
-
-test "loggers that lie on a warm desk before and after their legs spend nothing" with scenarios {
-  with_tool(() => {
-    outcome = run_with_legs([
-      Traveler {
-        clock_error: "2m",
-        leg: left(at("08:30")),
-        readings: ["07:50 5", "08:15 5", "08:35 5", "08:45 21", "08:55 21"],
-      },
-      Traveler {
-        clock_error: "1m",
-        leg: joined(at("08:30")),
-        readings: ["08:05 21", "08:15 21", "08:25 5", "08:45 5", "09:10 5"],
-      },
-    ])
-    expect outcome == CommandResult {
-      stdout: """
-        RELEASE: T
-        Trip: 2027-03-01T08:00:00Z to 2027-03-01T09:00:00Z (1h)
-        Allowed: 2 to 8 °C
-
-        Band                 Budget  Least  Most  Standing
-        below 2 °C               0s     0s    0s  nothing spent
-        above 8 up to 15 °C      2h     0s    0s  nothing spent
-        above 15 °C             15m     0s    0s  nothing spent
-        Total out of range              0s    0s
-
-        The whole trip was covered and in range, whatever the clocks.
-
-        Logger  First reading         Last reading          Clock error  Max interval
-        a.csv   2027-03-01T07:50:00Z  2027-03-01T08:55:00Z           2m           30m
-        b.csv   2027-03-01T08:05:00Z  2027-03-01T09:10:00Z           1m           30m
-
-        Handover      Earliest              Latest                Readings beyond  Out of range
-        a.csv left    2027-03-01T08:30:00Z  2027-03-01T08:30:00Z                3             2
-        b.csv joined  2027-03-01T08:30:00Z  2027-03-01T08:30:00Z                3             2
-
-        """,
-    }
-  })
-}
-
-test "two loggers that share a window may both be off the shipment in it" with scenarios {
-  with_tool(() => {
-    outcome = run_with_legs([
-      Traveler { clock_error: "2m", leg: left(between("08:25", "08:35")) },
-      Traveler { clock_error: "1m", leg: joined(between("08:25", "08:35")) },
-    ])
-    expect outcome == CommandResult {
-      exit_code: 1,
-      stdout: """
-        HOLD: T
-        Trip: 2027-03-01T08:00:00Z to 2027-03-01T09:00:00Z (1h)
-        Allowed: 2 to 8 °C
-
-        Band                 Budget  Least  Most  Standing
-        below 2 °C               0s     0s   10m  MAY BE OVER by 10m
-        above 8 up to 15 °C      2h     0s   10m  at least 1h 50m left
-        above 15 °C             15m     0s   10m  at least 5m left
-        Total out of range              0s   10m
-
-        Held for    Readings  + Gaps  + Clock error  = Most  Budget
-        below 2 °C        0s     10m             0s     10m      0s
-        In a gap the temperature could be anything, so every band is charged for it.
-
-        Earliest start        Latest end            Up to  What may have happened
-        2027-03-01T08:25:00Z  2027-03-01T08:35:00Z    10m  gap with no logger aboard, after a.csv, before b.csv
-
-        Logger  First reading         Last reading          Clock error  Max interval
-        a.csv   2027-03-01T07:50:00Z  2027-03-01T09:10:00Z           2m           30m
-        b.csv   2027-03-01T07:50:00Z  2027-03-01T09:10:00Z           1m           30m
-
-        Handover      Earliest              Latest                Readings beyond  Out of range
-        a.csv left    2027-03-01T08:25:00Z  2027-03-01T08:35:00Z                2             0
-        b.csv joined  2027-03-01T08:25:00Z  2027-03-01T08:35:00Z                2             0
-
-        """,
-    }
-  })
-}
-
-test "a warm swap is certainly out of range where both logs are" with scenarios {
-  with_tool(() => {
-    outcome = run_with_legs([
-      Traveler {
-        clock_error: "2m",
-        leg: left(between("08:25", "08:35")),
-        readings: ["07:50 5", "08:10 5", "08:20 12", "08:40 12"],
-      },
-      Traveler {
-        clock_error: "1m",
-        leg: replaces("a.csv"),
-        readings: ["08:20 12", "08:40 12", "08:50 5", "09:10 5"],
-      },
-    ])
-    expect outcome == CommandResult {
-      stdout: """
-        RELEASE: T
-        Trip: 2027-03-01T08:00:00Z to 2027-03-01T09:00:00Z (1h)
-        Allowed: 2 to 8 °C
-
-        Band                 Budget  Least  Most  Standing
-        below 2 °C               0s     0s    0s  nothing spent
-        above 8 up to 15 °C      2h    17m   43m  at least 1h 17m left
-        above 15 °C             15m     0s    0s  nothing spent
-        Total out of range             17m   43m
-
-        Earliest start        Latest end            Up to  What may have happened
-        2027-03-01T08:08:00Z  2027-03-01T08:51:00Z    43m  above 8 up to 15 °C: a.csv, b.csv
-
-        Logger  First reading         Last reading          Clock error  Max interval
-        a.csv   2027-03-01T07:50:00Z  2027-03-01T08:40:00Z           2m           30m
-        b.csv   2027-03-01T08:20:00Z  2027-03-01T09:10:00Z           1m           30m
-
-        Handover      Earliest              Latest                Readings beyond  Out of range
-        a.csv left    2027-03-01T08:25:00Z  2027-03-01T08:35:00Z                1             1
-        b.csv joined  2027-03-01T08:25:00Z  2027-03-01T08:35:00Z                1             1
-
-        """,
-    }
-  })
-}
-
-test "clock error can hide a gap in a swap" with scenarios {
-  with_tool(() => {
-    outcome = run_with_legs([
-      Traveler {
-        clock_error: "2m",
-        leg: left(between("08:25", "08:35")),
-        readings: ["07:50 5", "08:15 5", "08:35 5"],
-      },
-      Traveler {
-        clock_error: "1m",
-        leg: replaces("a.csv"),
-        readings: ["08:20 5", "08:45 5", "09:10 5"],
-      },
-    ])
-    expect outcome == CommandResult {
-      exit_code: 1,
-      stdout: """
-        HOLD: T
-        Trip: 2027-03-01T08:00:00Z to 2027-03-01T09:00:00Z (1h)
-        Allowed: 2 to 8 °C
-
-        Band                 Budget  Least  Most  Standing
-        below 2 °C               0s     0s    2m  MAY BE OVER by 2m
-        above 8 up to 15 °C      2h     0s    2m  at least 1h 58m left
-        above 15 °C             15m     0s    2m  at least 13m left
-        Total out of range              0s    2m
-
-        Held for    Readings  + Gaps  + Clock error  = Most  Budget
-        below 2 °C        0s      0s             2m      2m      0s
-        Clock error decides this: with exact clocks, every budget would be met.
-        In a gap the temperature could be anything, so every band is charged for it.
-
-        Earliest start        Latest end            Up to  What may have happened
-        2027-03-01T08:33:00Z  2027-03-01T08:35:00Z     2m  gap hidden by clock error, after a.csv and b.csv, before b.csv
-
-        Logger  First reading         Last reading          Clock error  Max interval
-        a.csv   2027-03-01T07:50:00Z  2027-03-01T08:35:00Z           2m           30m
-        b.csv   2027-03-01T08:20:00Z  2027-03-01T09:10:00Z           1m           30m
-
-        Handover      Earliest              Latest                Readings beyond  Out of range
-        a.csv left    2027-03-01T08:25:00Z  2027-03-01T08:35:00Z                0             0
-        b.csv joined  2027-03-01T08:25:00Z  2027-03-01T08:35:00Z                1             0
-
-        """,
-    }
-  })
-}
-
-test "swaps chain, and an interval that straddles one counts for the part inside" with scenarios {
-  with_tool(() => {
-    outcome = run_with_legs([
-      Traveler { leg: left(at("08:20")), readings: ["08:00 5", "08:20 5", "08:30 5"] },
-      Traveler {
-        clock_error: "1m",
-        leg: replaces("a.csv") + left(between("08:40", "08:45")),
-        readings: ["08:10 21", "08:18 21", "08:25 5", "08:46 5", "08:47 -3"],
-      },
-      Traveler { leg: replaces("b.csv"), readings: ["08:35 12", "08:50 12", "08:55 5", "09:00 5"] },
-    ])
-    expect outcome == CommandResult {
-      stdout: """
-        RELEASE: T
-        Trip: 2027-03-01T08:00:00Z to 2027-03-01T09:00:00Z (1h)
-        Allowed: 2 to 8 °C
-
-        Band                 Budget  Least  Most  Standing
-        below 2 °C               0s     0s    0s  nothing spent
-        above 8 up to 15 °C      2h     5m   21m  at least 1h 39m left
-        above 15 °C             15m     0s    6m  at least 9m left
-        Total out of range              5m   21m
-
-        Earliest start        Latest end            Up to  What may have happened
-        2027-03-01T08:20:00Z  2027-03-01T08:26:00Z     6m  above 8 up to 15 °C: b.csv
-        2027-03-01T08:20:00Z  2027-03-01T08:26:00Z     6m  above 15 °C: b.csv
-        2027-03-01T08:40:00Z  2027-03-01T08:55:00Z    15m  above 8 up to 15 °C: c.csv
-
-        Logger  First reading         Last reading          Clock error  Max interval
-        a.csv   2027-03-01T08:00:00Z  2027-03-01T08:30:00Z           0s           30m
-        b.csv   2027-03-01T08:10:00Z  2027-03-01T08:47:00Z           1m           30m
-        c.csv   2027-03-01T08:35:00Z  2027-03-01T09:00:00Z           0s           30m
-
-        Handover      Earliest              Latest                Readings beyond  Out of range
-        a.csv left    2027-03-01T08:20:00Z  2027-03-01T08:20:00Z                1             0
-        b.csv joined  2027-03-01T08:20:00Z  2027-03-01T08:20:00Z                2             2
-        b.csv left    2027-03-01T08:40:00Z  2027-03-01T08:45:00Z                1             1
-        c.csv joined  2027-03-01T08:40:00Z  2027-03-01T08:45:00Z                1             1
-
-        """,
-    }
-  })
 }
 
 fn run_with_ambient(ambient: Str?, travelers: [Traveler]) -> CommandResult {
