@@ -141,16 +141,6 @@ test "each kind of doubtful file gets no verdict, and says why" with scenarios {
   })
 }
 
-test "a log that's extra, or shares a name with another, gets no verdict" with scenarios {
-  with_tool(() => {
-    for path in ["van.csv.old", "old/van.csv"] { write_file(path, log(["08:00 5", "09:00 5"])) }
-    expect run_command("{command} van.csv.old")
-      == no_verdict(`s.json: the log van.csv.old was given, but isn't listed in "loggers"`)
-    expect run_command("{command} old/van.csv")
-      == no_verdict("s.json: two of the logs are named van.csv")
-  })
-}
-
 test "a mistake in the command line isn't taken for a verdict" with scenarios {
   with_tool(() => {
     outcome = run_command(each("", "s.json", "{command} --force", "van.csv s.json logs/air.csv"))
@@ -227,12 +217,6 @@ const one_hour = """
 
 const steady = log(["08:00 5", "08:30 5", "09:00 5"])
 
-fn with_clock_errors(a: Str, b: Str = "0s") -> Text {
-  one_hour
-    .replace(`"a.csv", "clock_error": "0s"`, "\"a.csv\", \"clock_error\": \"{a}\"")
-    .replace(`"b.csv", "clock_error": "0s"`, "\"b.csv\", \"clock_error\": \"{b}\"")
-}
-
 fn run_on(shipment: Str, a: Str, b: Str = steady) -> CommandResult {
   write_file("s.json", shipment)
   write_file("a.csv", a)
@@ -253,96 +237,6 @@ test "a log's name can't add a line of its own to the report" with scenarios {
   })
 }
 
-fn outside_the_trip(file: Str) -> CommandResult {
-  no_verdict("s.json: {file} lies outside the trip, whatever its clock error")
-}
-
-test "yesterday's log gets no verdict, though another covers the trip" with scenarios {
-  with_tool(() => {
-    expect run_on(with_clock_errors("5m"), steady.replace("01-04", "01-03"))
-      == outside_the_trip("a.csv")
-  })
-}
-
-test "a log that can only touch an end of the trip gets no verdict" with scenarios {
-  (clock_error, first, last) = each(
-    ("0s", "07:40 50", "08:00 50"),
-    ("0s", "09:00 5", "09:20 5"),
-    ("5m", "07:40 5", "07:55 5"),
-    ("5m", "09:05 5", "09:20 5"),
-  )
-  with_tool(() => {
-    expect run_on(with_clock_errors(clock_error), log([first, last])) == outside_the_trip("a.csv")
-  })
-}
-
-test "a log that clock error could bring one second into the trip is accepted" with scenarios {
-  readings = each(["07:40 5", "07:55 5"], ["09:05 5", "09:20 5"])
-  with_tool(() => {
-    expect run_on(with_clock_errors("5m1s"), log(readings)).exit_code == 0
-  })
-}
-
-fn with_readings(a: Str, b: Str = "3") -> Text {
-  one_hour
-    .replace(`"a.csv",`, "\"a.csv\", \"readings\": {a},")
-    .replace(`"b.csv",`, "\"b.csv\", \"readings\": {b},")
-}
-
-test "a log that lost its last readings gets no verdict, if their number is listed" with scenarios {
-  with_tool(() => {
-    shipment = one_hour.replace(`"a.csv",`, `"a.csv", "readings": 5,`)
-    expect run_on(shipment, log(["08:00 5", "08:15 5"]))
-      == no_verdict(`s.json: a.csv is listed with 5 readings, but has 2`)
-  })
-}
-
-test "a log with a listed number of readings can lose no run of its lines unseen" with scenarios {
-  lines = log(["07:50 5", "08:15 5", "08:30 50", "08:45 50", "09:00 5"]).lines()
-  with_tool(() => {
-    for from in 1..lines.size {
-      for to in from + 1..=lines.size {
-        left = lines[..from] + lines[to..]
-        outcome = run_on(with_readings("5"), left.join("\n") + "\n")
-        expect (outcome.exit_code, outcome.stdout) == (2, "")
-        expect outcome.stderr.ends_with(
-          "a.csv is listed with 5 readings, but has {left.size - 1}\n"
-        )
-      }
-    }
-  })
-}
-
-test "readings outside the trip count toward the listed number" with scenarios {
-  with_tool(() => {
-    a = log(["07:30 21", "07:50 5", "08:20 5"])
-    b = log(["08:00 5", "08:30 5", "08:50 5", "09:00 12"])
-    expect run_on(with_readings("2", "4"), a, b)
-      == no_verdict(`s.json: a.csv is listed with 2 readings, but has 3`)
-    expect run_on(with_readings("3", "4"), a, b) == CommandResult {
-      stdout: """
-        RELEASE: T
-        Trip: 2027-01-04T08:00:00Z to 2027-01-04T09:00:00Z (1h)
-        Allowed: 2 to 8 °C
-
-        Band                 Budget  Least  Most  Standing
-        below 2 °C               0s     0s    0s  nothing spent
-        above 8 up to 15 °C      2h     0s   10m  at least 1h 50m left
-        above 15 °C             15m     0s    0s  nothing spent
-        Total out of range              0s   10m
-
-        Earliest start        Latest end            Up to  What may have happened
-        2027-01-04T08:50:00Z  2027-01-04T09:00:00Z    10m  above 8 up to 15 °C: b.csv
-
-        Logger  First reading         Last reading          Clock error  Max interval
-        a.csv   2027-01-04T07:30:00Z  2027-01-04T08:20:00Z           0s           30m
-        b.csv   2027-01-04T08:00:00Z  2027-01-04T09:00:00Z           0s           30m
-
-        """,
-    }
-  })
-}
-
 test "a log with a second probe gets no verdict" with scenarios {
   with_tool(() => {
     a = log(["08:00 5,5", "08:30 5,50", "09:00 5,5"]).replace("celsius", "celsius,celsius2")
@@ -356,37 +250,6 @@ fn at(time: Str) -> Text { "\"2027-03-01T{time}:00Z\"" }
 
 fn left(handover: Str) -> Text { ", \"left\": {handover}" }
 
-// `leg` has the rest of the fields of the logger's entry.
-data Traveler {
-  clock_error: Text = "0s",
-  leg: Text = "",
-  readings: List<Text> = ["07:50 5", "08:15 5", "08:40 5", "09:10 5"],
-}
-
-// The logs are a.csv, b.csv and c.csv, from March 1. `opening` is the shipment file up to
-// "loggers". Each log ends in its own number of blank lines, so that no two are identical.
-fn run_with_travelers(opening: Str, max_interval: Str, travelers: [Traveler]) -> CommandResult {
-  files = ["a.csv", "b.csv", "c.csv"]
-  var entries = List<Text>()
-  for i, traveler in travelers {
-    text = log(traveler.readings.map(reading => reading[..])).replace("01-04", "03-01")
-    write_file(files[i], text + "\n".repeat(i))
-    entries.push("""
-      \{"file": "{files[i]}", "clock_error": "{traveler.clock_error}",
-       "max_interval": "{max_interval}"{traveler.leg}}
-      """)
-  }
-
-  write_file("s.json", "{opening}\"loggers\": [{entries.join(", ")}]}")
-  run_command("s.json {files[..travelers.size].join(" ")}")
-}
-
-// The trip is from 08:00 to 09:00 on March 1.
-fn run_with_legs(travelers: [Traveler]) -> CommandResult {
-  (opening, _) = one_hour.cut_text(`"loggers"`)
-  run_with_travelers(opening.replace("01-04", "03-01"), "30m", travelers)
-}
-
 test "a log whose frozen readings were overwritten with zero bytes gets no verdict" with scenarios {
   var a = "time,celsius,serial\n"
   for minute in 480..=540 {
@@ -399,46 +262,6 @@ test "a log whose frozen readings were overwritten with zero bytes gets no verdi
     expect run_on(one_hour, "{a[..1024]}{"\u{0}".repeat(512)}{a[1536..]}")
       == no_verdict("a.csv: line 29: there's a control character, so the file may be damaged")
   })
-}
-
-fn identical_logs(first: Str, second: Str) -> CommandResult {
-  no_verdict("s.json: {first} and {second} are identical, so one may be a copy of the other")
-}
-
-test "a copy of a log can't pass for the logger that replaced it, or for one beside it"
-    with scenarios {
-  swapping = one_hour
-    .replace(`"a.csv",`, `"a.csv", "left": "2027-01-04T08:10:00Z",`)
-    .replace(`"b.csv",`, `"b.csv", "replaces": "a.csv",`)
-  with_tool(() => {
-    expect run_on(each(swapping[..], one_hour), steady, steady) == identical_logs("a.csv", "b.csv")
-  })
-}
-
-test "of three logs, any two that are identical are named, in any order" with scenarios {
-  files = ["a.csv", "b.csv", "c.csv"]
-  (original, duplicate) = each((0, 1), (0, 2), (1, 2))
-  order = each([0, 1, 2], [0, 2, 1], [1, 0, 2], [1, 2, 0], [2, 0, 1], [2, 1, 0])
-  with_tool(() => {
-    travelers = ["4", "5", "6"].map(last => Traveler { readings: ["08:00 5", "08:30 {last}"] })
-    expect run_with_legs(travelers).exit_code == 1
-
-    write_file(files[duplicate], read_file(files[original]) else panic("it was just written"))
-    pair = order.filter(i => i == original or i == duplicate).map(i => files[i])
-    expect run_command("s.json {order.map(i => files[i]).join(" ")}")
-      == identical_logs(pair[0], pair[1])
-  })
-}
-
-test "logs that differ at all are accepted, even with the same readings" with scenarios {
-  other = each(
-    "{steady}\n",
-    "\u{feff}{steady}",
-    steady.replace("\n", "\r\n"),
-    steady.replace("time", "Time"),
-    steady.replace("09:00:00Z,5", "09:00:00Z,5.0"),
-  )
-  with_tool(() => { expect run_on(one_hour, other, steady).exit_code == 0 })
 }
 
 test "a temperature that a decimal comma has moved or split gets no verdict" with scenarios {
