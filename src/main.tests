@@ -95,52 +95,6 @@ fn no_verdict(reason: Str) -> CommandResult {
   CommandResult { exit_code: 2, stderr: "excursions: {reason}\n" }
 }
 
-test "bad input gets no verdict, and the message names the file" with scenarios {
-  with_tool(() => {
-    expect run_command("s.json lost.csv") == no_verdict("lost.csv: no such file or folder")
-    expect run_command("s.json van.csv")
-      == no_verdict(`s.json: air.csv is listed in "loggers", but that log wasn't given`)
-
-    write_file("van.csv", log(["08:00 5", "07:00 5"]))
-    expect run_command(command)
-      == no_verdict("van.csv: line 3: the time isn't later than the one before it")
-  })
-}
-
-test "each kind of doubtful file gets no verdict, and says why" with scenarios {
-  sound = description("4m")
-  (file, text, reason) = each(
-    ("van.csv", "", "a log needs at least two readings"),
-    (
-      "van.csv",
-      log(["08:00 5", "09:00 5"]).trim(),
-      "the last line has no line break, so the file may have been cut short",
-    ),
-    (
-      "van.csv",
-      log(["08:00 5,9", "09:00 5,9"]).replace("celsius", "celsius,celsius"),
-      `two columns have the same name, on line 1: "celsius" and "celsius"`,
-    ),
-    ("s.json", sound.replace("11:00", "08:00"), `"arrived" must be later than "departed"`),
-    ("s.json", sound.replace("air.csv", "van.csv"), `van.csv is listed twice in "loggers"`),
-    ("s.json", sound.replace(`"low": 2`, `"low": 9`), `"allowed" has its "low" above its "high"`),
-    (
-      "s.json",
-      sound.replace(`"budget"`, `"up_to": 8, "budget"`),
-      `each band in "warmer" must reach above the allowed range and the band before it`,
-    ),
-    (
-      "s.json",
-      sound.replace(`"warmer": [{`, `"colder": [{"down_to": 2, `),
-      `each band in "colder" must reach below the allowed range and the band before it`,
-    ),
-  )
-  with_tool(() => {
-    write_file(file, text)
-    expect run_command(command) == no_verdict("{file}: {reason}")
-  })
-}
-
 test "a mistake in the command line isn't taken for a verdict" with scenarios {
   with_tool(() => {
     outcome = run_command(each("", "s.json", "{command} --force", "van.csv s.json logs/air.csv"))
@@ -154,27 +108,6 @@ test "asking for help isn't taken for a release" with scenarios {
     outcome = run_command(each("{command} -h", "--help"))
     expect outcome.stdout.starts_with("usage: excursions SHIPMENT [LOG...]\n")
     expect outcome.exit_code == 2
-  })
-}
-
-// Unless its number of readings is listed, a log that's cut at the end of a line is just shorter.
-test "a file that's cut short or zeroed from any byte, or has a bad byte there, gets no verdict"
-    with scenarios {
-  with_tool(() => {
-    file = each("s.json", "van.csv")
-    whole = (read_file(file) else panic("it was just written")).into_bytes()
-    for at in 0..whole.size {
-      var damaged: List<List<u8>> = [
-        whole[..at] + List.filled(whole.size - at, u8(0)),
-        whole[..at] + [u8(0xff)] + whole[at + 1..],
-      ]
-      if file == "s.json" or whole.get(at - 1) != '\n' { damaged.push(whole[..at]) }
-      for bytes in damaged {
-        write_file(file, bytes)
-        outcome = run_command(command)
-        expect (at, outcome.exit_code, outcome.stdout) == (at, 2, "")
-      }
-    }
   })
 }
 
@@ -217,13 +150,6 @@ const one_hour = """
 
 const steady = log(["08:00 5", "08:30 5", "09:00 5"])
 
-fn run_on(shipment: Str, a: Str, b: Str = steady) -> CommandResult {
-  write_file("s.json", shipment)
-  write_file("a.csv", a)
-  write_file("b.csv", b)
-  run_command("s.json a.csv b.csv")
-}
-
 test "a log's name can't add a line of its own to the report" with scenarios {
   with_tool(() => {
     write_file(
@@ -237,92 +163,9 @@ test "a log's name can't add a line of its own to the report" with scenarios {
   })
 }
 
-test "a log with a second probe gets no verdict" with scenarios {
-  with_tool(() => {
-    a = log(["08:00 5,5", "08:30 5,50", "09:00 5,5"]).replace("celsius", "celsius,celsius2")
-    expect run_on(one_hour, a) == no_verdict(
-      `a.csv: the column "celsius2" may hold temperatures, but only "celsius" is read`
-    )
-  })
-}
-
 fn at(time: Str) -> Text { "\"2027-03-01T{time}:00Z\"" }
 
 fn left(handover: Str) -> Text { ", \"left\": {handover}" }
-
-test "a log whose frozen readings were overwritten with zero bytes gets no verdict" with scenarios {
-  var a = "time,celsius,serial\n"
-  for minute in 480..=540 {
-    time = "2027-01-04T{(minute / 60).zero_pad(2)}:{(minute % 60).zero_pad(2)}:00Z"
-    a += "{time},{if 508 <= minute <= 514 { "-3.0" } else { "5.0" }},SN12345678\n"
-  }
-
-  with_tool(() => {
-    expect run_on(one_hour, a).exit_code == 1
-    expect run_on(one_hour, "{a[..1024]}{"\u{0}".repeat(512)}{a[1536..]}")
-      == no_verdict("a.csv: line 29: there's a control character, so the file may be damaged")
-  })
-}
-
-test "a temperature that a decimal comma has moved or split gets no verdict" with scenarios {
-  (columns, sound, spilled) =
-    each(("humidity,celsius,", "45,5,", "45,5,-20"), ("celsius,", "5,", "8,9°"))
-  a = log(["08:00 {sound}", "08:15 {sound}", "08:30 {spilled}", "09:00 {sound}"])
-  with_tool(() => {
-    expect run_on(one_hour, a.replace("celsius", columns)) == no_verdict(
-      "a.csv: line 4: a column with no name isn't blank, so a decimal comma may have split a number"
-    )
-  })
-}
-
-test "files that only just escape each refusal get their verdict" with scenarios {
-  with_tool(() => {
-    for i, file in ["a.csv", "b.csv"] {
-      var text = ",time,celsius,note,\r\n"
-      for row, time in ["08:00", "08:15", "08:30"] {
-        text += "{row},2027-03-01T{time}:00Z,5,serial\t{i + 1}, \r\n"
-      }
-
-      write_file(file, text)
-    }
-
-    write_file(
-      "s.json",
-      """
-        \{"shipment": "T", "departed": {at("08:00")}, "arrived": {at("09:00")},
-         "allowed": \{"low": 2, "high": 8}, "ambient": \{"low": 2, "high": 8.0001},
-         "colder": [\{"down_to": 0, "budget": "1h"}],
-         "warmer": [\{"up_to": 15, "budget": "2h"}, \{"up_to": 25, "budget": "1h"}],
-         "loggers": [\{"file": "a.csv", "clock_error": "0s", "max_interval": "15m"},
-                     \{"file": "b.csv", "clock_error": "0s", "max_interval": "15m"}]}
-        """,
-    )
-    expect run_command("s.json a.csv b.csv") == CommandResult {
-      stdout: """
-        RELEASE: T
-        Trip: 2027-03-01T08:00:00Z to 2027-03-01T09:00:00Z (1h)
-        Allowed: 2 to 8 °C
-        Ambient: 2 to 8.0001 °C
-
-        Band                  Budget  Least  Most  Standing
-        below 0 °C                0s     0s    0s  nothing spent
-        below 2 down to 0 °C      1h     0s    0s  nothing spent
-        above 8 up to 15 °C       2h     0s   30m  at least 1h 30m left
-        above 15 up to 25 °C      1h     0s    0s  nothing spent
-        above 25 °C               0s     0s    0s  nothing spent
-        Total out of range               0s   30m
-
-        Earliest start        Latest end            Up to  What may have happened
-        2027-03-01T08:30:00Z  2027-03-01T09:00:00Z    30m  gap in the logs, after a.csv and b.csv
-
-        Logger  First reading         Last reading          Clock error  Max interval
-        a.csv   2027-03-01T08:00:00Z  2027-03-01T08:30:00Z           0s           15m
-        b.csv   2027-03-01T08:00:00Z  2027-03-01T08:30:00Z           0s           15m
-
-        """,
-    }
-  })
-}
 
 // Writes the files that this seed draws, runs the command on them, and returns what it printed.
 fn checked_against_the_model(

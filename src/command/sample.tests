@@ -41,6 +41,28 @@ pub fn log(rows: [Str], header: Str = "time,celsius") -> Text {
 // With the defaults, this covers the whole trip and is in range.
 pub const steady = log(["08:00 5", "08:30 5", "09:00 5"])
 
+pub const van = Logger {
+  file: "van.csv",
+  clock_error: "4m",
+  log: log(["07:30 5", "08:20 5", "08:30 9", "08:50 11", "09:00 5", "09:35 5"]),
+}
+
+pub const air = Logger {
+  file: "logs/air.csv",
+  clock_error: "1m",
+  log: log(["09:30 5", "10:30 4", "11:30 5"]),
+}
+
+// The logs overlap by five minutes, which is just enough for their clocks. It's released, having
+// spent from 12 to 48 minutes above 8 °C.
+pub const van_then_air = Shipment {
+  name: "S-1",
+  arrived: "11:00",
+  warmer: `[{"budget": "2h"}]`,
+  max_interval: "1h",
+  loggers: [van, air],
+}
+
 pub fn no_verdict(reason: Str) -> CommandResult {
   CommandResult { exit_code: 2, stderr: "excursions: {reason}\n" }
 }
