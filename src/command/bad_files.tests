@@ -146,3 +146,40 @@ test "files that only just escape each refusal get their verdict" with scenarios
       """,
   }
 }
+
+test "a spreadsheet's export, with row numbers and blank columns, gets its verdict" with scenarios {
+  var export = "\u{feff} ,Time, CELSIUS, , \r\n"
+  for i, row in ["09:00 5", "09:15 5", "09:30 8.5", "09:45 5", "10:00 5"] {
+    export += "{i + 1},2027-03-01T{row.replace(" ", ":00+01:00, ")}, , \r\n"
+  }
+
+  shipment = Shipment {
+    colder: `[{"down_to": 0, "budget": "60m"}]`,
+    warmer: `[{"up_to": 15, "budget": "120m"}, {"up_to": 25, "budget": "60m"}]`,
+    max_interval: "15m",
+    loggers: [Logger { file: "a.csv", log: export }],
+  }
+
+  expect shipment.review() == CommandResult {
+    stdout: """
+      RELEASE: T
+      Trip: 2027-03-01T08:00:00Z to 2027-03-01T09:00:00Z (1h)
+      Allowed: 2 to 8 °C
+
+      Band                  Budget  Least  Most  Standing
+      below 0 °C                0s     0s    0s  nothing spent
+      below 2 down to 0 °C      1h     0s    0s  nothing spent
+      above 8 up to 15 °C       2h     0s   30m  at least 1h 30m left
+      above 15 up to 25 °C      1h     0s    0s  nothing spent
+      above 25 °C               0s     0s    0s  nothing spent
+      Total out of range               0s   30m
+
+      Earliest start        Latest end            Up to  What may have happened
+      2027-03-01T08:15:00Z  2027-03-01T08:45:00Z    30m  above 8 up to 15 °C: a.csv
+
+      Logger  First reading         Last reading          Clock error  Max interval
+      a.csv   2027-03-01T08:00:00Z  2027-03-01T09:00:00Z           0s           15m
+
+      """,
+  }
+}

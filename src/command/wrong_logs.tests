@@ -48,6 +48,25 @@ test "a log that lost its last readings gets no verdict, if their number is list
     == no_verdict(`s.json: a.csv is listed with 5 readings, but has 2`)
 }
 
+test "a log that's too short to use is still compared with its listed number" with scenarios {
+  a = Logger { file: "a.csv", readings: "5", log: log(["08:15 5"]) }
+  expect Shipment { loggers: [a, b] }.review() == no_verdict(
+    "a.csv: a log needs at least two readings: a.csv is listed with 5 readings, but has 1"
+  )
+}
+
+test "a later log is compared with its own listed number" with scenarios {
+  rows = ["08:00 5", "08:15 5", "08:30 5", "08:45 5", "09:00 5"]
+  shipment = Shipment {
+    loggers: [
+      Logger { file: "a.csv", log: log(rows) },
+      Logger { file: "b.csv", readings: "6", log: log(rows) },
+    ],
+  }
+
+  expect shipment.review() == no_verdict("s.json: b.csv is listed with 6 readings, but has 5")
+}
+
 test "a log with a listed number of readings can lose no run of its lines unseen" with scenarios {
   rows: List<Str> = ["07:50 5", "08:15 5", "08:30 50", "08:45 50", "09:00 5"]
   for from in 0..rows.size {
