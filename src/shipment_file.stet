@@ -1,58 +1,11 @@
 // Reads the reviewer's description of a shipment, and pairs its loggers with their files.
-import json { Json }
+import json
+import ./description { Description, Handover, LoggerEntry, Temperatures }
 import ./leg { Leg, Window, are_in_order }
 import ./logger { Logger, Reading }
-import ./profile { Celsius, Profile, Range, Step }
+import ./profile { Profile, Range, Step }
 import ./shipment { Shipment }
 import ./spans { Span }
-import ./times { Instant, Length }
-
-data Description {
-  shipment: Text,
-  departed: Instant,
-  arrived: Instant,
-  allowed: Temperatures,
-  ambient: Temperatures?,
-  colder: List<ColderBand> = [],
-  warmer: List<WarmerBand> = [],
-  loggers: List<LoggerEntry>,
-}
-
-Description is Json { null_is_none = false }
-
-data Temperatures is Json { low: Celsius, high: Celsius }
-data ColderBand is Json { down_to: Celsius?, budget: Length }
-data WarmerBand is Json { up_to: Celsius?, budget: Length }
-
-type ReadingCount = Int where it >= 2
-
-type Handover = at(Instant) | between(TwoTimes)
-
-Handover is Json { tag = :untagged }
-
-type TwoTimes = List<Instant>
-  where it.size == 2 and it[0].second <= it[1].second,
-    "must be two times, the earliest and then the latest"
-
-fn Handover.window(self) -> Window {
-  match self {
-    :at(time) => Window { earliest: time.second, latest: time.second }
-    :between(ends) => Window { earliest: ends[0].second, latest: ends[1].second }
-  }
-}
-
-// The bounds have no defaults, since any default would trust a logger on the reviewer's behalf.
-data LoggerEntry {
-  file: Text,
-  clock_error: Length,
-  max_interval: Length,
-  readings: ReadingCount?,
-  joined: Handover?,
-  left: Handover?,
-  replaces: Text?,
-}
-
-LoggerEntry is Json { null_is_none = false }
 
 // `file` is a name without its folder, and `contents` is all of its bytes.
 pub data Log { file: Text, contents: List<u8>, readings: List<Reading> }
