@@ -4,9 +4,10 @@ import io
 import system
 import tasks
 import ./log_file { LogError }
+import ./pairing { Log }
 import ./report
 import ./shipment { Shipment }
-import ./shipment_file { Log }
+import ./shipment_file
 
 // Joins a shipment's temperature logs, and charges its time out of range to its stability budgets.
 // Exits with 0 to release the shipment, 1 to hold it, and 2 if there's no verdict.

@@ -1,30 +1,19 @@
 // Reads the reviewer's description of a shipment, and pairs its loggers with their files.
 import json
-import ./description { Description, Handover, LoggerEntry, Temperatures }
-import ./leg { Leg, Window, are_in_order }
-import ./logger { Logger, Reading }
+import ./description { Description, LoggerEntry, Temperatures }
+import ./logger { Logger }
+import ./pairing { Log, Pair, is_leg_of, match_up }
 import ./profile { Profile, Range, Step }
 import ./shipment { Shipment }
 import ./spans { Span }
-
-// `file` is a name without its folder, and `contents` is all of its bytes.
-pub data Log { file: Text, contents: List<u8>, readings: List<Reading> }
 
 pub type DescriptionError =
   | no_trip
   | ambient_is_backward
   | ambient_is_all_allowed
-  | listed_twice(file: Text)
-  | given_twice(file: Text)
   | identical_logs(first: Text, second: Text)
-  | not_given(file: Text)
-  | not_listed(file: Text)
   | miscounted(file: Text, listed: Int, found: Int)
   | outside_the_trip(file: Text)
-  | joins_twice(file: Text)
-  | replaces_unlisted(file: Text, replaced: Text)
-  | replaced_never_left(file: Text, replaced: Text)
-  | backward_leg(file: Text)
   | never_aboard(file: Text)
   | outside_its_leg(file: Text)
 
@@ -35,49 +24,14 @@ pub DescriptionError is Shown {
       :ambient_is_backward => `"ambient" has its "low" above its "high"`
       :ambient_is_all_allowed =>
         `"ambient" must reach outside the allowed range, or a gap would be free`
-      :listed_twice(file) => "{file} is listed twice in \"loggers\""
-      :given_twice(file) => "two of the logs are named {file}"
       :identical_logs(first, second) =>
         "{first} and {second} are identical, so one may be a copy of the other"
-      :not_given(file) => "{file} is listed in \"loggers\", but that log wasn't given"
-      :not_listed(file) => "the log {file} was given, but isn't listed in \"loggers\""
       :miscounted(file, listed, found) => "{file} is listed with {listed} readings, but has {found}"
       :outside_the_trip(file) => "{file} lies outside the trip, whatever its clock error"
-      :joins_twice(file) => "{file} has both \"joined\" and \"replaces\""
-      :replaces_unlisted(file, replaced) =>
-        "{file} replaces {replaced}, which isn't listed in \"loggers\""
-      :replaced_never_left(file, replaced) => "{file} replaces {replaced}, which has no \"left\""
-      :backward_leg(file) =>
-        "{file} has a leg whose latest joining isn't before its earliest leaving"
       :never_aboard(file) => "{file} has a leg that lies outside the trip"
       :outside_its_leg(file) => "{file} lies outside its leg, whatever its clock error"
     }
   }
-}
-
-spec fn is_given_as(window: Window?, handover: Handover?) -> Bool {
-  Window { earliest, latest } = window else return handover is none
-  (handover is some(:at(time)) and earliest == time.second and latest == time.second)
-    or (handover is some(:between(ends))
-      and earliest == ends[0].second
-      and latest == ends[1].second)
-}
-
-// The leg has the entry's own windows, except that a replacement joins when the other logger left.
-spec fn is_leg_of(leg: Leg, entry: LoggerEntry, entries: [LoggerEntry]) -> Bool {
-  has_its_joining = if entry.replaces is some(replaced) {
-    entry.joined is none and any other in entries {
-      other.file == replaced and other.left is not none and is_given_as(leg.joined, other.left)
-    }
-  } else {
-    is_given_as(leg.joined, entry.joined)
-  }
-
-  has_its_joining and is_given_as(leg.left, entry.left) and leg.replaces == entry.replaces
-}
-
-spec fn gives_a_leg(entry: LoggerEntry, entries: [LoggerEntry]) -> Bool {
-  any leg: Leg { is_leg_of(leg, entry, entries) }
 }
 
 // The logger has this log's readings, and the bounds and the leg that are listed under its name.
@@ -104,17 +58,6 @@ spec fn are_made_from(
     }
     and every logger in loggers {
       any log in logs { is_made_from(logger, log, entries, allowed) }
-    }
-}
-
-// The logs that are given are just those that are listed, once each.
-spec fn match_up(entries: [LoggerEntry], logs: [Log]) -> Bool {
-  every entry in entries {
-    entries.count(other => other.file == entry.file) == 1
-      and logs.count(log => log.file == entry.file) == 1
-  }
-    and every log in logs {
-      any entry in entries { entry.file == log.file }
     }
 }
 
@@ -192,8 +135,9 @@ pub fn parse(text: Str, logs: [Log]) -> Shipment {
     description.warmer.map(band => Step { edge: band.up_to, budget: band.budget.seconds }),
   )
   ambient = ambient_of(description, profile.allowed)
-  loggers = pair_up(description.loggers, logs, profile.allowed)
-  check_logs(logs, description.loggers, trip)
+  pairs = pairing.pair_up(description.loggers, logs)
+  for pair in pairs { check_log(pair.log, pair.entry, trip) }
+  loggers = loggers_of(pairs, profile.allowed)
   for logger in loggers { check_leg(logger, trip) }
   check_for_copies(logs)
   Shipment { name: description.shipment, trip, profile, ambient, loggers }
@@ -216,16 +160,6 @@ pub fn shortfall(text: Str, file: Str, found: Int) -> DescriptionError? {
   description = try json.try_decode<Description>(text)
   entry = try description.loggers.first_where(entry => entry.file == file)
   DescriptionError.miscounted(file, try entry.readings, found)
-}
-
-fn check_logs(logs: [Log], entries: [LoggerEntry], trip: Span) {
-  claim if succeeds { are_as_listed(logs, entries, trip) }
-
-  for log in logs {
-    for entry in entries {
-      if entry.file == log.file { check_log(log, entry, trip) }
-    }
-  }
 }
 
 fn check_log(log: Log, entry: LoggerEntry, trip: Span) {
@@ -275,59 +209,12 @@ fn check_for_copies(logs: [Log]) {
   }
 }
 
-fn leg_of(entry: LoggerEntry, entries: [LoggerEntry]) -> Leg {
-  claim if succeeds { is_leg_of(result, entry, entries) }
-
-  joined = joining_of(entry, entries)
-  left = entry.left?.window()
-  if not are_in_order(joined, left) { fail DescriptionError.backward_leg(entry.file) }
-  Leg { joined, left, replaces: entry.replaces }
-}
-
-fn joining_of(entry: LoggerEntry, entries: [LoggerEntry]) -> Window? {
-  name = entry.replaces else return entry.joined?.window()
-  if entry.joined is not none { fail DescriptionError.joins_twice(entry.file) }
-  replaced = entries.first_where(other => other.file == name)
-    else fail DescriptionError.replaces_unlisted(entry.file, name)
-  left = replaced.left else fail DescriptionError.replaced_never_left(entry.file, name)
-  left.window()
-}
-
-fn logger_of(log: Log, entries: [LoggerEntry], allowed: Range) -> Logger {
-  proved require every i, a in entries {
-    every j, b in entries {
-      if a.file == b.file { i == j }
-    }
-  }
-
-  claim if succeeds { is_made_from(result, log, entries, allowed) }
-
-  entry = entries.first_where(entry => entry.file == log.file)
-    else fail DescriptionError.not_listed(log.file)
-  Logger(
-    log.file,
-    entry.clock_error.seconds,
-    entry.max_interval.seconds,
-    log.readings,
-    allowed,
-    leg_of(entry, entries),
+fn loggers_of(pairs: [Pair], allowed: Range) -> List<Logger> {
+  loggers = pairs.map(
+    pair => Logger(
+      pair.log.file, pair.entry.clock_error.seconds, pair.entry.max_interval.seconds,
+      pair.log.readings, allowed, pair.leg,
+    )
   )
-}
-
-fn pair_up(entries: [LoggerEntry], logs: [Log], allowed: Range) -> List<Logger> {
-  claim succeeds
-    == (match_up(entries, logs) and every entry in entries { gives_a_leg(entry, entries) })
-  claim if succeeds { are_made_from(result, logs, entries, allowed) }
-
-  for entry in entries {
-    file = entry.file
-    if entries.count(other => other.file == file) > 1 { fail DescriptionError.listed_twice(file) }
-    given = logs.count(log => log.file == file)
-    if given == 0 { fail DescriptionError.not_given(file) }
-    if given > 1 { fail DescriptionError.given_twice(file) }
-  }
-
-  loggers = logs.map(log => logger_of(log, entries, allowed))
-  prove every i, log in logs { is_made_from(loggers[i], log, entries, allowed) }
   loggers.sorted_by(logger => (logger.first.stamp, logger.name[..]))
 }

@@ -1,3 +1,7 @@
+import ./leg { Leg, Window }
+import ./logger { Reading }
+import ./pairing { PairingError }
+
 const sample = """
   \{"shipment": "S-1", "departed": "1970-01-01T00:01:00Z", "arrived": "1970-01-01T00:03:00Z",
    "allowed": \{"low": 2, "high": 8},
@@ -26,10 +30,10 @@ test "each logger gets its own bounds and each band its budget, in any order of 
 }
 
 test "the logs that are given have to be just those that are listed" {
-  expect parse(sample, logs(["a"])) fails DescriptionError.not_given("b")
-  expect parse(sample, logs(["a", "b", "c"])) fails DescriptionError.not_listed("c")
-  expect parse(sample, logs(["a", "b", "a"])) fails DescriptionError.given_twice("a")
-  expect parse(sample.replace(`"b"`, `"a"`), logs(["a"])) fails DescriptionError.listed_twice("a")
+  expect parse(sample, logs(["a"])) fails PairingError.not_given("b")
+  expect parse(sample, logs(["a", "b", "c"])) fails PairingError.not_listed("c")
+  expect parse(sample, logs(["a", "b", "a"])) fails PairingError.given_twice("a")
+  expect parse(sample.replace(`"b"`, `"a"`), logs(["a"])) fails PairingError.listed_twice("a")
 }
 
 test "a trip that takes no time would spend nothing, so it's refused" {
