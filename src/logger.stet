@@ -204,9 +204,15 @@ fn Logger.replacement_of(self, other: Logger) -> Span? {
   (try @leg.joined).span()
 }
 
-// Returns the stamps that the clock could show at some second of the trip.
-pub fn Logger.stamps_during(self, trip: Span) -> Span {
-  Span { start: trip.start - @clock_error, end: trip.end + @clock_error }
+// Returns the stamps that the clock could show at some second of `span`.
+pub fn Logger.stamps_during(self, span: Span) -> Span {
+  Span { start: span.start - @clock_error, end: span.end + @clock_error }
+}
+
+// Some clock error has the log end after `span` starts, and some has it begin before `span` ends.
+pub fn Logger.can_reach(self, span: Span) -> Bool {
+  stamps = @stamps_during(span)
+  stamps.start < @last.stamp and @first.stamp < stamps.end
 }
 
 // Returns the seconds of the trip at which the logger may be aboard, and some clock error has its
