@@ -50,3 +50,9 @@ pub data LoggerEntry {
 }
 
 LoggerEntry is Json { null_is_none = false }
+
+// Returns the entries that can be made out in a file that hasn't been checked, and may yet be
+// refused. This passes over unknown fields, so use it only to word another refusal.
+pub fn unchecked_entries(text: Str) -> List<LoggerEntry> {
+  json.try_decode<Description>(text)?.loggers else []
+}

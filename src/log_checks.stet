@@ -1,11 +1,13 @@
 // Turns the logs into loggers, and refuses a log that can't be the one that's listed.
 import ./description { LoggerEntry }
+import ./log_file { LogError }
 import ./logger { Logger }
 import ./pairing { Log, Pair, is_leg_of, match_up }
 import ./profile { Range }
 import ./spans { Span }
 
 pub type WrongLog =
+  | too_short(file: Text, listed: Int, found: Int)
   | miscounted(file: Text, listed: Int, found: Int)
   | outside_the_trip(file: Text)
   | never_aboard(file: Text)
@@ -15,6 +17,8 @@ pub type WrongLog =
 pub WrongLog is Shown {
   fn text(self) -> Text {
     match self {
+      :too_short(file, listed, found) =>
+        "{LogError.too_few_readings(found)}: {WrongLog.miscounted(file, listed, found)}"
       :miscounted(file, listed, found) => "{file} is listed with {listed} readings, but has {found}"
       :outside_the_trip(file) => "{file} lies outside the trip, whatever its clock error"
       :never_aboard(file) => "{file} has a leg that lies outside the trip"
@@ -87,6 +91,18 @@ pub spec fn may_have_traveled(logger: Logger, trip: Span) -> Bool {
   not (logger.leg.joined is some(joining) and logger.last.stamp + error <= joining.earliest)
     and not (logger.leg.left is some(leaving) and logger.first.stamp - error >= leaving.latest)
     and any second in trip.start..trip.end { logger.leg.may_be_aboard(second) }
+}
+
+// A log that's too short to use is refused before the shipment file is checked, and never gets as
+// far as `loggers_of`. So it's compared with its listed number of readings here.
+pub fn parse_log(file: Str, take contents: List<u8>, shipment_text: Str) -> Log {
+  readings = log_file.parse(contents) catch LogError(:too_few_readings(found)) {
+    entries = description.unchecked_entries(shipment_text)
+    listed = pairing.entry_for(file, entries)?.readings else fail LogError.too_few_readings(found)
+    fail WrongLog.too_short(file, listed, found)
+  }
+
+  Log { file, contents, readings }
 }
 
 // Returns them in the order of their first readings.

@@ -3,7 +3,8 @@ import cli
 import io
 import system
 import tasks
-import ./log_file { LogError }
+import ./log_checks
+import ./log_file
 import ./pairing { Log }
 import ./report
 import ./shipment { Shipment }
@@ -32,18 +33,9 @@ fn read_log(file: cli.File, shipment_text: Str) -> Log {
   contents = io.read(file.path()) catch e { fail NoVerdict { reason: e.unquoted() } }
   setting = file.setting()
   (path, after_folder) = setting.path_text().cut_last('/')
-  name = after_folder else path
-  readings = log_file.parse(contents) catch e {
-    var reason: Text = "{file.text()}: {e}"
-    if e is LogError(:too_few_readings(found))
-        and shipment_file.shortfall(shipment_text, name, found) is some(shortfall) {
-      reason += ": {shortfall}"
-    }
-
-    fail NoVerdict { reason }
+  log_checks.parse_log(after_folder else path, contents, shipment_text) catch e {
+    fail NoVerdict { reason: "{file.text()}: {e}" }
   }
-
-  Log { file: name, contents, readings }
 }
 
 fn read_shipment(options: Options) -> Shipment {

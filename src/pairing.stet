@@ -101,7 +101,7 @@ pub fn pair_up(entries: [LoggerEntry], logs: [Log]) -> List<Pair> {
   })
 }
 
-fn entry_for(file: Str, entries: [LoggerEntry]) -> read LoggerEntry? {
+pub fn entry_for(file: Str, entries: [LoggerEntry]) -> read LoggerEntry? {
   entries.first_where(entry => entry.file == file)
 }
 

@@ -1,7 +1,7 @@
 // Reads the reviewer's description of a shipment, and builds the shipment from it and the logs.
 import json
 import ./description { Description, Temperatures }
-import ./log_checks { WrongLog, are_all_different, are_as_listed, are_made_from, may_have_traveled }
+import ./log_checks { are_all_different, are_as_listed, are_made_from, may_have_traveled }
 import ./pairing { Log, match_up }
 import ./profile { Profile, Range, Step }
 import ./shipment { Shipment }
@@ -68,11 +68,4 @@ fn ambient_of(description: Description, allowed: Range) -> Range? {
   ambient = Range { low, high }
   if ambient.is_inside(allowed) { fail DescriptionError.ambient_is_all_allowed }
   ambient
-}
-
-// Says how far a log that's too short to use falls short of its listed number, if it has one.
-pub fn shortfall(text: Str, file: Str, found: Int) -> WrongLog? {
-  description = try json.try_decode<Description>(text)
-  entry = try description.loggers.first_where(entry => entry.file == file)
-  WrongLog.miscounted(file, try entry.readings, found)
 }

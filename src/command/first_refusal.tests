@@ -1,5 +1,5 @@
 // Files with several faults are refused for just one of them, and these tests say which.
-import server/scenarios { run_command, write_file }
+import server/scenarios { read_file, run_command, write_file }
 import ./sample { Logger, Shipment, at, log, no_verdict, steady }
 
 const a = Logger { file: "a.csv", log: steady }
@@ -14,6 +14,12 @@ test "a log's own fault comes before the shipment file's" with scenarios {
   // The listed number can still be read from a file that has an unknown field.
   expect Shipment { allowed: `{"low": 2, "high": 8, "mean": 5}`, loggers: [short] }.review()
     == no_verdict("{too_few}: a.csv is listed with 5 readings, but has 1")
+
+  // It isn't read from one that begins with a byte-order mark, though that file is sound.
+  Shipment { loggers: [short] }.with_files(() => {
+    write_file("s.json", "\u{feff}{read_file("s.json") else panic("it was just written")}")
+    expect run_command("s.json a.csv") == no_verdict(too_few)
+  })
 }
 
 test "a log's name and leg are both checked before the next log's" with scenarios {
