@@ -222,7 +222,9 @@ pub fn Logger.might_show(self, range: Range, trip: Span) -> TimeSet {
     result.has(second) == (trip.has(second) and @may_show(second, range))
   }
 
-  @stamps_showing(range, @stamps_during(trip)).widened(@clock_error).within(@leg.maybe_aboard(trip))
+  @stamps_showing(range, @stamps_during(trip))
+    .grown_by(@clock_error)
+    .within(@leg.maybe_aboard(trip))
 }
 
 fn Logger.stamps_showing(self, range: Range, window: Span) -> TimeSet {
@@ -238,7 +240,7 @@ fn Logger.stamps_showing(self, range: Range, window: Span) -> TimeSet {
 pub fn Logger.surely_covers(self) -> TimeSet {
   claim every second: Int { result.has(second) == @must_cover(second) }
 
-  @stamps_where(interval => not @is_silence(interval)).narrowed(@clock_error)
+  @stamps_where(interval => not @is_silence(interval)).shrunk_by(@clock_error)
 }
 
 // Returns the seconds at which the log is outside `range` whatever its clock error, aboard or not.
@@ -247,7 +249,7 @@ pub fn Logger.surely_rules_out(self, range: Range) -> TimeSet {
 
   outside =
     @stamps_where(interval => not @is_silence(interval) and not interval.temperatures.meets(range))
-  outside.narrowed(@clock_error)
+  outside.shrunk_by(@clock_error)
 }
 
 fn Logger.is_silence(self, interval: Interval) -> Bool { interval.stamps.seconds() > @max_interval }

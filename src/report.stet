@@ -43,7 +43,7 @@ fn heading(shipment: Shipment, assessment: Assessment) -> Text {
 
 fn ambient_line(shipment: Shipment) -> Text {
   ambient = shipment.ambient else return ""
-  is_widened = shipment.profile.bands.any(band => shipment.is_widened_to(band))
+  is_widened = shipment.profile.bands.any(band => shipment.gap_charge(band) is :widened_to)
   ending = if is_widened { ", widened to the bands that the logs show" } else { "" }
   "Ambient: {range_text(ambient)}{ending}\n"
 }

@@ -20,6 +20,12 @@ pub data Spent { least: Int, most: Int }
 
 pub data Charge { band: Band, spent: Spent }
 
+// Whether a band is charged for the gaps, and why.
+pub type GapCharge =
+  | within_reach  // It is, since `ambient` reaches it or isn't given.
+  | widened_to    // It is, though it's beyond `ambient`, since a log shows it or a further band.
+  | spared        // It isn't.
+
 // There's a charge for each band. `total` is the time out of range, in any band.
 pub data Assessment { charges: List<Charge>, total: Spent }
 
@@ -199,21 +205,17 @@ fn Shipment.surely_out(self) -> TimeSet {
   TimeSet.union_of(@witnessed(logged, @trip))
 }
 
-// In a gap, the product may pass through all that's between the allowed range and its surroundings.
-fn Shipment.can_ambient_reach(self, band: Band) -> Bool {
-  claim result == not @is_beyond_ambient(band)
+// Decides whether the gaps are charged to this band. In a gap, the product may pass through all
+// that's between the allowed range and its surroundings, or a band that a log shows.
+pub fn Shipment.gap_charge(self, band: Band) -> GapCharge {
+  claim (result is :spared) == @spares(band)
+  claim (result is :widened_to) == (@is_beyond_ambient(band) and not @spares(band))
 
-  ambient = @ambient else return true
+  ambient = @ambient else return :within_reach
   allowed = @profile.allowed
   reach = Range { low: min(allowed.low, ambient.low), high: max(allowed.high, ambient.high) }
-  reach.meets(band.range)
-}
-
-// A log shows this band or a further one, which is all that keeps it from being spared.
-pub fn Shipment.is_widened_to(self, band: Band) -> Bool {
-  claim result == (@is_beyond_ambient(band) and not @spares(band))
-
-  not @can_ambient_reach(band) and not @excursions(@profile.outward_from(band)).is_empty()
+  if reach.meets(band.range) { return :within_reach }
+  if @excursions(@profile.outward_from(band)).is_empty() { :spared } else { :widened_to }
 }
 
 fn Shipment.charge(self, band: Band) -> Charge {
@@ -224,8 +226,7 @@ fn Shipment.charge(self, band: Band) -> Charge {
   elsewhere = @excursions_in_any(@profile.bands.filter(other => other != band))
   least = @surely_out().without(elsewhere, @trip).seconds_in(@trip)
   shown = @excursions(band.range)
-  can_gap_reach = @can_ambient_reach(band) or @is_widened_to(band)
-  charged = if can_gap_reach { shown.union(@gaps()) } else { shown }
+  charged = if @gap_charge(band) is :spared { shown } else { shown.union(@gaps()) }
   Charge { band, spent: Spent { least, most: charged.seconds_in(@trip) } }
 }
 

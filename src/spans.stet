@@ -133,7 +133,7 @@ pub fn TimeSet.intersection(self, other: TimeSet, window: Span) -> TimeSet {
 }
 
 // Returns the seconds that are within `margin` of this set.
-pub fn TimeSet.widened(self, margin: Size) -> TimeSet {
+pub fn TimeSet.grown_by(self, margin: Size) -> TimeSet {
   claim every second: Int {
     result.has(second) == any near in second - margin..=second + margin { @has(near) }
   }
@@ -148,7 +148,7 @@ pub fn TimeSet.widened(self, margin: Size) -> TimeSet {
 }
 
 // Returns the seconds that have nothing but this set within `margin` of them.
-pub fn TimeSet.narrowed(self, margin: Size) -> TimeSet {
+pub fn TimeSet.shrunk_by(self, margin: Size) -> TimeSet {
   claim every second: Int {
     result.has(second) == every near in second - margin..=second + margin { @has(near) }
   }
