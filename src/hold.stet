@@ -23,7 +23,7 @@ spec fn is_spared_as_stamped(shipment: Shipment, band: Band) -> Bool {
 spec fn is_charged_as_stamped(shipment: Shipment, second: Int, band: Band) -> Bool {
   is_logged_in(shipment, second, band.range)
     or not (is_spared_as_stamped(shipment, band)
-      or shipment.has_witness(second, logger => logger.covers(second)))
+      or shipment.someone_aboard_says(second, logger => logger.covers(second)))
 }
 
 spec fn time_logged_in(shipment: Shipment, band: Band) -> Int {

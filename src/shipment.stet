@@ -33,24 +33,18 @@ pub fn Charge.could_be_over(self) -> Bool { @spent.most > @band.budget }
 
 pub fn Assessment.is_released(self) -> Bool { not @charges.any(charge => charge.could_be_over()) }
 
-// The logger says it and is surely aboard, or else it's one of a swapping pair who both say it.
-pub spec fn Shipment.is_witness(
-  self,
-  logger: Logger,
-  second: Int,
-  says: fn(Logger) -> Bool,
-) -> Bool {
-  says(logger)
-    and (logger.leg.must_be_aboard(second)
-      or any other in @loggers { logger.is_swapping_with(other, second) and says(other) })
-}
-
-pub spec fn Shipment.has_witness(self, second: Int, says: fn(Logger) -> Bool) -> Bool {
-  any logger in @loggers { @is_witness(logger, second, says) }
+// Whatever the handover times, a logger that says it is aboard. Either that one surely is, or it's
+// one of a swapping pair who both say it.
+pub spec fn Shipment.someone_aboard_says(self, second: Int, says: fn(Logger) -> Bool) -> Bool {
+  any logger in @loggers {
+    says(logger)
+      and (logger.leg.must_be_aboard(second)
+        or any other in @loggers { logger.is_swapping_with(other, second) and says(other) })
+  }
 }
 
 pub spec fn Shipment.may_be_uncovered(self, second: Int) -> Bool {
-  not @has_witness(second, logger => logger.must_cover(second))
+  not @someone_aboard_says(second, logger => logger.must_cover(second))
 }
 
 pub spec fn Shipment.may_show(self, second: Int, range: Range) -> Bool {
@@ -83,7 +77,7 @@ pub spec fn Shipment.may_be_out(self, second: Int) -> Bool {
 }
 
 pub spec fn Shipment.must_be_out(self, second: Int) -> Bool {
-  @has_witness(second, logger => logger.must_rule_out(second, @profile.allowed))
+  @someone_aboard_says(second, logger => logger.must_rule_out(second, @profile.allowed))
 }
 
 // The shipment is out of range, and no log allows any band but this one.
@@ -101,36 +95,25 @@ pub spec fn Shipment.most_time_in(self, band: Band) -> Int {
   @trip.each_second().count(second => @may_be_in(second, band))
 }
 
-// `times` has the seconds at which each log says something. Returns, for each logger, those at
-// which it's a witness to that.
-fn Shipment.witnessed(self, times: [TimeSet], during: Span) -> List<TimeSet> {
-  require times.size == @loggers.size
-  claim result.size == @loggers.size and every index, set in result {
-    every second: Int {
-      set.has(second) == (during.has(second) and @is_witness_in(index, times, second))
-    }
-  }
-
-  List.filled_by(@loggers.size, index => @witnessed_by(index, times, during))
-}
-
-spec fn Shipment.is_witness_in(self, index: Int, times: [TimeSet], second: Int) -> Bool {
-  times.size == @loggers.size
-    and 0 <= index < times.size
-    and times[index].has(second)
+// `said` has, for each logger, the seconds at which its log says something. The one at `index` is
+// believed while it's surely aboard, or is swapping with one that says the same.
+spec fn Shipment.is_believed(self, index: Int, said: [TimeSet], second: Int) -> Bool {
+  said.size == @loggers.size
+    and 0 <= index < said.size
+    and said[index].has(second)
     and (@loggers[index].leg.must_be_aboard(second) or any at, other in @loggers {
-      @loggers[index].is_swapping_with(other, second) and times[at].has(second)
+      @loggers[index].is_swapping_with(other, second) and said[at].has(second)
     })
 }
 
-fn Shipment.witnessed_by(self, index: Int, times: [TimeSet], during: Span) -> TimeSet {
-  require times.size == @loggers.size, 0 <= index < times.size
+fn Shipment.when_believed(self, index: Int, said: [TimeSet], during: Span) -> TimeSet {
+  require said.size == @loggers.size, 0 <= index < said.size
   claim every second: Int {
-    result.has(second) == (during.has(second) and @is_witness_in(index, times, second))
+    result.has(second) == (during.has(second) and @is_believed(index, said, second))
   }
 
   logger = @loggers[index]
-  alone = times[index].within(logger.leg.surely_aboard(during))
+  alone = said[index].within(logger.leg.surely_aboard(during))
 
   // Looking for partners is slow among thousands of loggers.
   if logger.leg.left is none and logger.leg.replaces is none { return alone }
@@ -139,23 +122,34 @@ fn Shipment.witnessed_by(self, index: Int, times: [TimeSet], during: Span) -> Ti
   for at, other in @loggers {
     invariant every second: Int {
       is_paired = any i in 0..at {
-        logger.is_swapping_with(@loggers[i], second) and times[i].has(second)
+        logger.is_swapping_with(@loggers[i], second) and said[i].has(second)
       }
 
-      (during.has(second) and times[index].has(second) and is_paired)
+      (during.has(second) and said[index].has(second) and is_paired)
         == any set in paired { set.has(second) }
     }
 
     window = logger.swap_with(other) else continue
-    paired.push(times[index].intersection(times[at], window.within(during)))
+    paired.push(said[index].intersection(said[at], window.within(during)))
   }
 
   alone.union(TimeSet.union_of(paired))
 }
 
+fn Shipment.when_each_is_believed(self, said: [TimeSet], during: Span) -> List<TimeSet> {
+  require said.size == @loggers.size
+  claim result.size == @loggers.size and every index, set in result {
+    every second: Int {
+      set.has(second) == (during.has(second) and @is_believed(index, said, second))
+    }
+  }
+
+  List.filled_by(@loggers.size, index => @when_believed(index, said, during))
+}
+
 // Returns the seconds that each logger covers, whatever the clock errors and handover times.
 pub fn Shipment.coverage(self, during: Span) -> List<TimeSet> {
-  @witnessed(@loggers.map(logger => logger.surely_covers()), during)
+  @when_each_is_believed(@loggers.map(logger => logger.surely_covers()), during)
 }
 
 // Returns the seconds of the trip that some clock errors and handover times would leave uncovered.
@@ -170,11 +164,11 @@ pub fn Shipment.gaps(self) -> TimeSet {
 // Returns the seconds of the trip at which no logger or swapping pair is surely aboard.
 pub fn Shipment.unattended(self) -> TimeSet {
   claim every second: Int {
-    result.has(second) == (@trip.has(second) and not @has_witness(second, _ => true))
+    result.has(second) == (@trip.has(second) and not @someone_aboard_says(second, _ => true))
   }
 
   whole_trip = List.filled(@loggers.size, TimeSet.of([@trip]))
-  TimeSet.union_of(@witnessed(whole_trip, @trip)).complement(@trip)
+  TimeSet.union_of(@when_each_is_believed(whole_trip, @trip)).complement(@trip)
 }
 
 // Returns the seconds of the trip at which some logger might show `range`.
@@ -202,7 +196,7 @@ fn Shipment.surely_out(self) -> TimeSet {
   }
 
   logged = @loggers.map(logger => logger.surely_rules_out(@profile.allowed))
-  TimeSet.union_of(@witnessed(logged, @trip))
+  TimeSet.union_of(@when_each_is_believed(logged, @trip))
 }
 
 // Decides whether the gaps are charged to this band. In a gap, the product may pass through all
