@@ -1,5 +1,5 @@
-// Joins a shipment's logs into one history, charges it to the budgets and gives the verdict.
-part guarantees, extremes, handovers, ambient
+// Charges a shipment's logs to its budgets and gives the verdict. The parts hold only proofs.
+part proofs/guarantees, proofs/extremes, proofs/handovers, proofs/ambient
 
 import ./leg { Window }
 import ./logger { Logger, Reading, is_log }

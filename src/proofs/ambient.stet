@@ -1,4 +1,4 @@
-// What the ambient temperatures must never do to a verdict.
+// Proves what the ambient temperatures must never do to a verdict. The code is Shipment.gap_charge.
 part of shipment
 
 spec fn Shipment.is_same_but_for_ambient(self, other: Shipment) -> Bool {

@@ -1,9 +1,9 @@
 // The proofs show that the bounds are safe. This shows that they aren't loose: on tiny shipments,
 // it tries every way for two clocks to drift without running backward.
-import ./logger { Logger, Reading }
-import ./profile { Profile, Step }
-import ./shipment { Spent }
-import ./spans { Span }
+import ../logger { Logger, Reading }
+import ../profile { Profile, Step }
+import ../shipment { Spent }
+import ../spans { Span }
 
 const trip_seconds = 4
 const max_interval = 2

@@ -1,4 +1,4 @@
-// What legs and swaps must never do to a verdict.
+// Proves what legs and swaps must never do to a verdict.
 part of shipment
 
 // When a logger really joined and left. As in a Leg, none means no limit.
