@@ -48,22 +48,31 @@ pub proof fn each_bound_is_reached(shipment: Shipment) {
 
 pub proof fn each_total_is_reached(shipment: Shipment) {
   // A profile has no band only if it allows every temperature. A gap is then still in the most.
-  claim shipment.has_uncharged_gap()
+  spec has_no_bands = shipment.profile.bands.is_empty()
+
+  claim (has_no_bands and shipment.may_have_a_gap())
     or shipment.assess().total.most
       == time_out_of_range(shipment, second => steered(shipment, :out_of_range, second))
   claim shipment.assess().total.least
     == time_out_of_range(shipment, second => steered(shipment, :in_range, second))
 
-  if not shipment.has_uncharged_gap() { aim_is_met_throughout(shipment, :out_of_range) }
+  if not has_no_bands {
+    aim_is_met_throughout(shipment, :out_of_range)
+  } else if not shipment.may_have_a_gap() {
+    nothing_is_out_without_bands(shipment)
+  }
+
   aim_is_met_throughout(shipment, :in_range)
 }
 
-spec fn Shipment.is_uncharged_gap(self, second: Int) -> Bool {
-  @may_be_uncovered(second) and @profile.bands.is_empty()
+pub spec fn Shipment.may_have_a_gap(self) -> Bool {
+  any second in @trip.each_second() { @may_be_uncovered(second) }
 }
 
-pub spec fn Shipment.has_uncharged_gap(self) -> Bool {
-  any second in @trip.each_second() { @is_uncharged_gap(second) }
+proof fn nothing_is_out_without_bands(shipment: Shipment) {
+  require shipment.profile.bands.is_empty(), not shipment.may_have_a_gap()
+  claim shipment.trip.each_second().count(second => shipment.may_be_out(second)) == 0
+  claim time_out_of_range(shipment, second => steered(shipment, :out_of_range, second)) == 0
 }
 
 pub proof fn no_hold_is_needless(shipment: Shipment) {
@@ -231,10 +240,12 @@ spec fn Aim.may_be_met(self, shipment: Shipment, second: Int) -> Bool {
   }
 }
 
+// The profile has the band that the aim needs.
 spec fn Aim.belongs_to(self, profile: Profile) -> Bool {
   match self {
     :into(band) | :away_from(band) => profile.bands.has(band)
-    :out_of_range | :in_range => true
+    :out_of_range => not profile.bands.is_empty()
+    :in_range => true
   }
 }
 
@@ -306,14 +317,12 @@ proof fn harmless_stamps_meet(
 proof fn harmless_loggers_are_enough(shipment: Shipment, aim: Aim, second: Int) {
   require aim.belongs_to(shipment.profile), aim.may_be_met(shipment, second)
   require not can_do_best(shipment, aim, second)
-  require not (aim is :out_of_range and shipment.is_uncharged_gap(second))
   claim could_be_aboard(shipment, second, harmless_aboard(shipment, aim, second))
   claim aim.is_within_reach(shipment)
 }
 
 proof fn aim_is_met(shipment: Shipment, aim: Aim, second: Int) {
   require aim.belongs_to(shipment.profile)
-  require not (aim is :out_of_range and shipment.is_uncharged_gap(second))
   claim aim.is_met_at(shipment.profile, steered(shipment, aim, second).temperature)
     == aim.may_be_met(shipment, second)
 
@@ -334,7 +343,6 @@ proof fn aim_is_met(shipment: Shipment, aim: Aim, second: Int) {
 
 proof fn aim_is_met_throughout(shipment: Shipment, aim: Aim) {
   require aim.belongs_to(shipment.profile)
-  require not (aim is :out_of_range and shipment.has_uncharged_gap())
   claim every second in shipment.trip.each_second() {
     aim.is_met_at(shipment.profile, steered(shipment, aim, second).temperature)
       == aim.may_be_met(shipment, second)
