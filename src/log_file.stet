@@ -1,5 +1,7 @@
 // Reads a logger's CSV file. A doubtful row is refused and never skipped, as it may be the one
 // that shows an excursion.
+part log_columns
+
 import csv
 import unicode
 import ./logger { Reading, is_log }
@@ -52,21 +54,11 @@ pub fn parse(contents: [u8]) -> List<Reading> {
   claim if succeeds { is_plain_text(contents) }
 
   text = text_of(contents)
-  check_header(text)
-  tidied = with_blank_names_emptied(text)
-  var readings = List<Reading>(), reader = csv.named_reader(tidied else text, ',')
-  columns = reader.names.size
-  reader.rename_columns(name => unicode.name_key(name))
-  spare = spare_columns(reader.names)
+  columns = Columns.read(text)
+  tidied = columns.with_blank_names_emptied(text)
+  var readings = List<Reading>(), reader = row_reader(tidied else text)
   while reader.next() {
-    if reader.row.any(cell => may_hide_a_reading(cell, columns)) {
-      fail LogError.reading_in_quotes(reader.line)
-    }
-
-    if spare.any(column => not reader.row[column].is_blank()) {
-      fail LogError.spilled_cell(reader.line)
-    }
-
+    columns.check_row(reader.row, reader.line)
     row = reader.decode<Row>(csv.RecordOptions { trim_cells: true })
     if readings.last() is some(previous) and row.time.second <= previous.stamp {
       fail LogError.out_of_order(reader.line)
@@ -93,55 +85,4 @@ fn text_of(contents: [u8]) -> Str {
   }
 
   contents.utf8() else fail LogError.not_utf8
-}
-
-// This reads the header as a plain row, since a named reader doesn't say which name is repeated.
-fn check_header(text: Str) {
-  var header = csv.reader(text, ',')
-  if not header.next() { return }
-  names = header.row
-  if names.any(name => may_hide_a_reading(name, names.size)) {
-    fail LogError.reading_in_quotes(header.line)
-  }
-
-  probes = names.filter(name => unicode.fold_simple(name).contains("celsius"))
-  if probes.first_where(name => unicode.name_key(name) != "celsius") is some(name) {
-    fail LogError.unread_probe(name)
-  }
-
-  if probes.size > 1 {
-    fail LogError.repeated_probe(header.line, probes[0], probes[1])
-  }
-}
-
-// A named reader would take two names of just spaces for a repeat. Returns none if there aren't
-// two. A name with a line break is left alone, so that the lines keep their numbers.
-fn with_blank_names_emptied(text: Str) -> Text? {
-  var header = csv.reader(text, ','), changes = List<csv.Change>()
-  if not header.next() { return none }
-  for column, name in header.row {
-    if name.is_blank() and not name.is_empty() and not name.has('\n') {
-      changes.push(:set(header.row_number, column, ""))
-    }
-  }
-
-  if changes.size < 2 { return none }
-  csv.with_changes(text, csv.Writer.for_programs(','), changes)
-}
-
-// Two stray quotes, such as ditto marks in a column of notes, turn the rows between them into one
-// cell. That's valid CSV, but the cell then has a line break and a whole row's commas. If the lost
-// row was short of cells, its time may still give it away.
-fn may_hide_a_reading(cell: Str, columns: Int) -> Bool {
-  if not cell.has('\n') { return false }
-  cell.count(",") >= columns - 1
-    or cell.lines().any(line => line.split(',').any(part => Instant.read(part.trim()) is not none))
-}
-
-// Returns the unnamed columns to the right of the temperature. They leave room in a row for a
-// number that's split at a decimal comma, so 8,9 would be read as 8, or a humidity's 45,5 as 5 °C.
-fn spare_columns(names: [Text]) -> List<Int> {
-  celsius = names.find("celsius") else return []
-  columns = List.filled_by(names.size, column => column)
-  columns[celsius + 1..].filter(column => names[column].is_blank())
 }
