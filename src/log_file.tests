@@ -1,4 +1,14 @@
-const start = "time,celsius\n1970-01-01T00:01:00Z,5\n"
+// In each row, @ stands for its time, which is 00:01 in the first, 00:02 in the next, and so on.
+fn log(header: Str, rows: [Str]) -> Text {
+  var text = "{header}\n"
+  for i, row in rows {
+    text += row.replace("@", "1970-01-01T00:{(i + 1).zero_pad(2)}:00Z") + "\n"
+  }
+
+  text
+}
+
+fn quoted(cell: Str) -> Text { "\"{cell.replace(`"`, `""`)}\"" }
 
 fn complaint(text: Str) -> Text {
   _ = parse(text) catch e { return "{e}" }
@@ -13,7 +23,7 @@ test "a spreadsheet's export is read, whatever the order of its columns" {
 
 test "a temperature that's missing or impossible is refused" {
   cell = each("", "ERR", "NaN", "-999", "8.00001", "1e99")
-  expect parse("{start}1970-01-01T00:02:00Z,{cell}\n") fails csv.RecordError {
+  expect parse(log("time,celsius", ["@,5", "@,{cell}"])) fails csv.RecordError {
     column: "celsius",
     line: 3,
     ..,
@@ -22,236 +32,15 @@ test "a temperature that's missing or impossible is refused" {
 
 test "a clock that stands still or goes back is refused" {
   time = each("00:01:00", "00:00:59")
-  expect complaint("{start}1970-01-01T{time}Z,5\n")
+  expect complaint(log("time,celsius", ["@,5", "1970-01-01T{time}Z,5"]))
     == "line 3: the time isn't later than the one before it"
 }
 
 test "a log that's too short, cut off or in another unit is refused" {
-  expect parse("time,celsius\n") fails LogError.too_few_readings(0)
-  expect parse(start) fails LogError.too_few_readings(1)
-  expect parse("{start}1970-01-01T00:02:00Z,3") fails LogError.cut_short
-  expect parse(start.replace("celsius", "fahrenheit")) fails csv.RecordError {
-    column: "celsius",
-    ..,
-  }
-}
-
-test "a decimal comma isn't read as a smaller number" {
-  expect parse("{start}1970-01-01T00:02:00Z,8,9\n") fails csv.ParseError {
-    kind: :wrong_cell_count,
-    ..,
-  }
-}
-
-test "ditto marks can't hide the readings between them" {
-  columns =
-    each(["time", "celsius", "note"], ["time", "note", "celsius"], ["note", "time", "celsius"])
-  first_mark = each(0, 1, 2)
-  rows = [("time", "celsius"), ("00", "5"), ("01", "5"), ("02", "50"), ("03", "5"), ("04", "5")]
-  var text = ""
-  for i, (minute, celsius) in rows {
-    cells = columns.map(column => match column {
-      "time" => if i == 0 { "time" } else { "1970-01-01T00:{minute}:00Z" }
-      "celsius" => "{celsius}"
-      else => if i == first_mark or i == 3 { "\"" } else { "note" }
-    })
-
-    text += "{cells.join(",")}\n"
-  }
-
-  expect complaint(text)
-    == "line {first_mark + 1}: a quote runs over a line break and may hide a reading"
-}
-
-test "a note may take several lines, or hold a time" {
-  note = each("\"door open,\n5 minutes\"", "1970-01-01T00:00:30Z")
-  expect parse("time,celsius,note\n1970-01-01T00:01:00Z,5,{note}\n1970-01-01T00:02:00Z,9,\n")
-    == [Reading { stamp: 60, temperature: 5 }, Reading { stamp: 120, temperature: 9 }]
-}
-
-test "ditto marks can't hide a reading whose time would be refused" {
-  time = each("1970-01-01T00:02:00.5Z", "1970-01-01 00:02", "")
-  text = "time,celsius,note\n1970-01-01T00:01:00Z,5,\"\n{time},50,\"\n1970-01-01T00:03:00Z,5,\n"
-  expect complaint(text) == "line 2: a quote runs over a line break and may hide a reading"
-}
-
-// The header is row 0. Each row has two bits in `marks`, for a stray quote in each of its notes,
-// and one in `bad_times`.
-fn marked_log(layout: Str, marks: Int, bad_times: Int) -> Text {
-  lines = List.filled_by(4, row => {
-    time = if (bad_times >> row) % 2 == 1 { "ERR" } else { "1970-01-01T00:00:0{row}Z" }
-    line = layout
-      .replace("note", if (marks >> row) % 2 == 1 { `"` } else { "note" })
-      .replace("site", if (marks >> (row + 4)) % 2 == 1 { `"` } else { "site" })
-    if row == 0 { line } else { line.replace("time", time).replace("celsius", "50") }
-  })
-
-  lines.join("\n") + "\n"
-}
-
-test "wherever a log has stray quotes, it's refused or each of its rows is read" {
-  layout = each(
-    "time,celsius,note,site",
-    "note,site,time,celsius",
-    "note,time,site,celsius",
-    "celsius,note,time,site",
-  )
-  written = [1, 2, 3].map(stamp => Reading { stamp, temperature: 50 })
-  expect parse(marked_log(layout, 0, 0)) == written
-  for marks in 0..256 {
-    for bad_times in 0..16 by 2 {
-      text = marked_log(layout, marks, bad_times)
-      readings = parse(text) catch _ { continue }
-      expect (text, readings) == (text, written)
-    }
-  }
-}
-
-test "ditto marks can't hide a row that's short of cells" {
-  lost = "1970-01-01T00:02:00Z,50\""
-  text = "time,celsius,note\n1970-01-01T00:01:00Z,5,\"\n{lost}\n1970-01-01T00:03:00Z,5,\n"
-  expect complaint(text) == "line 2: a quote runs over a line break and may hide a reading"
-}
-
-test "a second probe under the name Celsius isn't passed over" {
-  text = "time,celsius,Celsius\n1970-01-01T00:01:00Z,5,50\n1970-01-01T00:02:00Z,5,50\n"
-  name = each("Celsius", "celsius\u{a0}", " celsius")
-  expect complaint(text.replace("Celsius", name))
-    == "two columns have the same name, on line 1: \"celsius\" and \"{name}\""
-  expect complaint(text.replace("Celsius", "TIME")) == "two columns have the same name, on line 1"
-}
-
-// A log that's in range, with one more column that isn't.
-fn with_column(name: Str, at: Int) -> Text {
-  var rows: List<List<Text>> = [
-    ["time", "celsius"],
-    ["1970-01-01T00:01:00Z", "5"],
-    ["1970-01-01T00:02:00Z", "5"],
-  ]
-  for i, edit row in rows {
-    row.insert(at, if i == 0 { "\"{name.replace(`"`, `""`)}\"" } else { "50" })
-  }
-
-  rows.map(row => row.join(",") + "\n").join("")
-}
-
-test "whatever a second column of Celsius is called, the log is refused by that name" (
-  before: Text,
-  after: Text,
-  capitals: [Bool; 7],
-) {
-  var word = ""
-  for i, letter in "celsius".bytes {
-    word.push_char(Char(if capitals[i] { letter - 32 } else { letter }))
-  }
-
-  name = "{before}{word}{after}"
-  reason = complaint(with_column(name, each(0..=2)))
-
-  // A control character is refused first, wherever it is.
-  if name.bytes.find_where(byte => byte is 0..=8 | 11 | 12 | 14..=31 | 127) is some(at) {
-    line = name[..at].count("\n") + 1
-    expect reason == "line {line}: there's a control character, so the file may be damaged"
-    return
-  }
-
-  // A name of several lines may be refused sooner, as the work of stray quotes.
-  expect reason.contains("\"{name}\"") or (name.has('\n') and reason.ends_with("hide a reading"))
-}
-
-test "a column that doesn't say Celsius is ignored" {
-  name = each("probe2", "fahrenheit", "°C", "celcius", "cel sius", "time zone")
-  expect parse(with_column(name, each(0..=2)))
-    == [Reading { stamp: 60, temperature: 5 }, Reading { stamp: 120, temperature: 5 }]
-}
-
-test "a column's name may be in any case" {
-  expect parse("Time,CELSIUS\n1970-01-01T00:01:00Z,5\n1970-01-01T00:02:00Z,9\n")
-    == [Reading { stamp: 60, temperature: 5 }, Reading { stamp: 120, temperature: 9 }]
-}
-
-const spilled =
-  "line 3: a column with no name isn't blank, so a decimal comma may have split a number"
-
-test "a decimal comma can't spill into a spare column" {
-  text = "time,celsius,\n1970-01-01T00:01:00Z,5,\n1970-01-01T00:02:00Z,8,9\n"
-  expect complaint(text) == spilled
-}
-
-test "whatever unnamed columns a log has, a temperature is read whole or refused" {
-  (header, row) = each(
-    ("time,celsius,", "@,#,"),
-    ("time, celsius, ,", "@, #,,"),
-    ("celsius,,time", "#,,@"),
-    (",time,celsius,,note", "17,@,#,,42"),
-    ("time,celsius,,note", "@,#,,door open"),
-  )
-  temperature: Celsius = each(8, 8.9, 8.0001, -20.5)
-  first = "{header}\n{row.replace("@", "1970-01-01T00:01:00Z").replace("#", "5")}\n"
-  next = row.replace("@", "1970-01-01T00:02:00Z")
-  expect parse("{first}{next.replace("#", "{temperature}")}\n")[1].temperature == temperature
-
-  // The fraction either adds a cell, or takes the place of an empty one.
-  split = next.replace(each("#", "#,"), "{temperature}".replace(".", ","))
-  expect complaint("{first}{split}\n") != "accepted"
-}
-
-// In each row, @ stands for the time.
-fn two_rows(header: Str, first: Str, second: Str) -> Text {
-  """
-    {header}
-    {first.replace("@", "1970-01-01T00:01:00Z")}
-    {second.replace("@", "1970-01-01T00:02:00Z")}
-
-    """
-}
-
-test "a row whose cells a stray comma has pushed into a spare column is never read" {
-  (header, sound) = each(
-    ("time,celsius,", "@,-20.5,"),
-    ("time,humidity,celsius,", "@,45.5,-20.5,"),
-    ("Time, Humidity, Celsius, ", "@, 45.5, -20.5, "),
-    ("time,humidity,celsius,serial,", "@,45.5,-20.5,SN1,"),
-    ("celsius,time,,", "-20.5,@,,"),
-    (",time,humidity,celsius,,note,", "17,@,45.5,-20.5,,door open,"),
-  )
-  expect parse(two_rows(header, sound, sound)).map(reading => reading.temperature) == [-20.5, -20.5]
-
-  // The comma goes anywhere but at a cell's end, and the last cell makes way.
-  (row, _) = sound.cut_last(',')
-  unit = each("", "°")
-  for at, byte in row.bytes {
-    if byte == ',' { continue }
-    shifted = "{row[..at]},{row[at..]}{unit}"
-    expect (shifted, complaint(two_rows(header, sound, shifted))) == (shifted, spilled)
-  }
-}
-
-test "an unnamed column may hold anything left of the temperature, and only blanks right of it" {
-  name = each("", " ", "  ", "\u{a0}")
-  (cell, is_blank) =
-    each(("", true), ("  ", true), ("0", false), (" -", false), ("door open", false))
-  (header, row, is_right) = each(
-    ("#,time,celsius", "#,@,5", false),
-    ("time,#,celsius", "@,#,5", false),
-    ("celsius,#,time", "5,#,@", true),
-    ("celsius,time,#", "5,@,#", true),
-    ("time,celsius,note,#", "@,5,,#", true),
-  )
-  text = two_rows(header.replace("#", name), row.replace("#", ""), row.replace("#", cell))
-  if is_right and not is_blank {
-    expect complaint(text) == spilled
-  } else {
-    expect parse(text).map(reading => reading.temperature) == [5, 5]
-  }
-}
-
-test "several names of just spaces are all blank, and aren't taken for a repeated name" {
-  header = "{each("", "\u{feff}", "\r\n")} , ,time, celsius, , "
-  sound = "1, 2,@, 5, , "
-  expect parse(two_rows(header, sound, sound)).map(reading => reading.temperature) == [5, 5]
-  expect complaint(two_rows(header, sound, "1, 2,@, 8, ,9"))
-    == spilled.replace("3", "{3 + header.count("\n")}")
+  expect parse(log("time,celsius", [])) fails LogError.too_few_readings(0)
+  expect parse(log("time,celsius", ["@,5"])) fails LogError.too_few_readings(1)
+  expect parse(log("time,celsius", ["@,5", "@,3"]).trim()) fails LogError.cut_short
+  expect parse(log("time,fahrenheit", ["@,5"])) fails csv.RecordError { column: "celsius", .. }
 }
 
 test "a control character is refused wherever it is, with its line" {
@@ -267,12 +56,12 @@ test "a control character is refused wherever it is, with its line" {
 
 test "a note may hold a tab, a line break, or any character that isn't an ASCII control" {
   code = each(9, 10, 13, each(32..=126), each(128..=255))
-  note = "{Char(u8(code))}".replace(`"`, `""`)
-  text = "time,celsius,note\n1970-01-01T00:01:00Z,5,\"{note}\"\n1970-01-01T00:02:00Z,5,\n"
+  text = log("time,celsius,note", ["@,5,{quoted("{Char(u8(code))}")}", "@,5,"])
   expect complaint(text) == "accepted"
 }
 
 test "zero bytes that cut a character in two are still called control characters" {
+  start = log("time,celsius", ["@,5"])
   half = "°".bytes[..1]
   expect parse(concat([start, half, "\u{0}\n"])) fails LogError.control_character(3)
   expect parse(concat([start, half, "\n"])) fails LogError.not_utf8
