@@ -1,10 +1,5 @@
-import ./logger { Logger, Reading }
-import ./profile { Celsius, Profile, Range }
-
-fn logger(name: Str, log: [(Int, Celsius)]) -> Logger {
-  readings = log.map(((stamp, temperature)) => Reading { stamp, temperature })
-  Logger(name, 2, 60, readings, Range { low: 2, high: 8 })
-}
+import ./logger { Logger, logger_with }
+import ./profile { Profile }
 
 fn listed(loggers: [Logger]) -> List<Text> {
   trip = Span { start: 0, end: 100 }
@@ -13,7 +8,9 @@ fn listed(loggers: [Logger]) -> List<Text> {
 }
 
 test "a gap that the stamps show is told from one that they may hide" {
-  expect listed([logger("a", [(10, 5), (50, 5)]), logger("b", [(49, 5), (100, 5)])]) == [
+  first = logger_with([(10, 5), (50, 5)], clock_error: 2, max_interval: 60, name: "a")
+  other = logger_with([(49, 5), (100, 5)], clock_error: 2, max_interval: 60, name: "b")
+  expect listed([first, other]) == [
     "0-12 gap in the logs, before a",
     "48-51 gap hidden by clock error, after a, before b",
     "98-100 gap hidden by clock error, after b",
@@ -21,7 +18,12 @@ test "a gap that the stamps show is told from one that they may hide" {
 }
 
 test "an excursion is listed once with all who saw it, and only inside the trip" {
-  first = logger("a", [(-30, 0), (-20, 5), (-10, 9), (20, 5), (80, 5), (110, 1)])
-  other = logger("b", [(10, 9), (30, 5), (90, 5)])
+  first = logger_with(
+    [(-30, 0), (-20, 5), (-10, 9), (20, 5), (80, 5), (110, 1)],
+    clock_error: 2,
+    max_interval: 60,
+    name: "a",
+  )
+  other = logger_with([(10, 9), (30, 5), (90, 5)], clock_error: 2, max_interval: 60, name: "b")
   expect listed([first, other]) == ["0-32 above 8 °C: a, b", "78-100 below 2 °C: a"]
 }
