@@ -70,7 +70,10 @@ pub data Logger {
   first: End,
   intervals: List<Interval>,
   last: End,
-  before_leg: Tally,  // These two are off the leg whatever the clock error that was listed.
+
+  // These count the readings that are off the leg whatever the clock error that was listed. Only
+  // the report's table of handovers uses them, so they have no bearing on the verdict.
+  before_leg: Tally,
   after_leg: Tally,
 }
 

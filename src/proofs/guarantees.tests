@@ -1,5 +1,6 @@
-// The proofs show that the bounds are safe. This shows that they aren't loose: on tiny shipments,
-// it tries every way for two clocks to drift without running backward.
+// The proofs show that the bounds are safe and are reached, but only as `fits` defines a history.
+// This compares them with a model that doesn't use `fits`: on tiny shipments with no legs, it tries
+// every way for two clocks to drift without running backward. Keep the model apart from the code.
 import ../logger { Logger, Reading }
 import ../profile { Profile, Step }
 import ../shipment { Spent }
