@@ -17,34 +17,45 @@ awk 'BEGIN {
 # A blank line keeps the second log from being refused as a copy.
 { cat a.csv; echo; } > b.csv
 
-# Takes the budget for time above 8 °C, the exit code to expect, and any more fields for each logger
-# and for the shipment.
+# Prints one more field of a JSON object, unless its value is empty.
+field() {
+  if [ -n "$2" ]; then printf ', "%s": %s' "$1" "$2"; fi
+}
+
+# Takes NAME=VALUE arguments. `budget` is for time above 8 °C, and `exits` is the code to expect.
+# The others are optional, and each is the JSON value of a field of the shipment or of a logger.
 review() {
+  local budget= exits= ambient= a_left= b_joined= b_replaces=
+  local "$@"
   cat > shipment.json <<END
 {"shipment": "year", "departed": "2027-01-01T01:00:00Z", "arrived": "2027-12-31T23:00:00Z",
- "allowed": {"low": 2, "high": 8}, "warmer": [{"budget": "$1"}]$5,
- "loggers": [{"file": "a.csv", "clock_error": "15s", "max_interval": "1m"$3},
-             {"file": "b.csv", "clock_error": "30s", "max_interval": "1m"$4}]}
+ "allowed": {"low": 2, "high": 8}, "warmer": [{"budget": "$budget"}] $(field ambient "$ambient"),
+ "loggers": [{"file": "a.csv", "clock_error": "15s", "max_interval": "1m"
+              $(field left "$a_left")},
+             {"file": "b.csv", "clock_error": "30s", "max_interval": "1m"
+              $(field joined "$b_joined") $(field replaces "$b_replaces")}]}
 END
   code=0
   "$PROGRAM" shipment.json a.csv b.csv > report || code=$?
-  test "$code" = "$2"
+  test "$code" = "$exits"
 }
 
 # There are 8,758 excursions, each of at least 30 seconds and at most 4 minutes.
-review 583h52m 0
+review budget=583h52m exits=0
 grep -q '^RELEASE: year$' report
 grep -q '^Total out of range  *72h 59m  *583h 52m$' report
 test "$(grep -c 'a.csv, b.csv$' report)" = 8758
 
-review 583h51m59s 1
+review budget=583h51m59s exits=1
 grep -q '^HOLD: year$' report
 grep -q 'MAY BE OVER by 1s$' report
 
+july_1='"2027-07-01T00:00:00Z"'
+july_2='"2027-07-02T00:00:00Z"'
+
 # With a swap at some time on July 1, a.csv alone has 4,343 excursions, each of 30 seconds to 3.5
 # minutes. The other 4,415 depend on b.csv, and so last from no time to 4 minutes.
-review 547h40m30s 0 ', "left": ["2027-07-01T00:00:00Z", "2027-07-02T00:00:00Z"]' \
-  ', "replaces": "a.csv"'
+review budget=547h40m30s exits=0 a_left="[$july_1, $july_2]" b_replaces='"a.csv"'
 grep -q '^Total out of range  *36h 11m 30s  *547h 40m 30s$' report
 test "$(grep -c 'a.csv, b.csv$' report)" = 24
 grep -q '^a.csv left .* 263519  *8784$' report
@@ -52,25 +63,25 @@ grep -q '^b.csv joined .* 260640  *8688$' report
 
 # With no logger aboard on July 1, that day is a gap, and b.csv has just 4,391 excursions. The gap
 # holds the shipment for cold, unless the surroundings were warm.
-left=', "left": "2027-07-01T00:00:00Z"'
-joined=', "joined": "2027-07-02T00:00:00Z"'
-review 570h4m30s 1 "$left" "$joined"
+review budget=570h4m30s exits=1 a_left="$july_1" b_joined="$july_2"
 grep -q '^below 2 °C .* MAY BE OVER by 24h$' report
 
-review 570h4m30s 0 "$left" "$joined" ', "ambient": {"low": 10, "high": 25}'
+review budget=570h4m30s exits=0 a_left="$july_1" b_joined="$july_2" \
+  ambient='{"low": 10, "high": 25}'
 grep -q '^below 2 °C .* nothing spent$' report
 grep -q '^above 8 °C .* 570h 4m 30s  at least 0s left$' report
 
 # The same gap in winter is still charged to the warm band, which the logs show.
-review 570h4m30s 1 "$left" "$joined" ', "ambient": {"low": -5, "high": 5}'
+review budget=570h4m30s exits=1 a_left="$july_1" b_joined="$july_2" \
+  ambient='{"low": -5, "high": 5}'
 grep -q '^Ambient: -5 to 5 °C, widened to the bands that the logs show$' report
 grep -q '^above 8 °C .* 570h 4m 30s  at least 0s left$' report
 
 cp a.csv b.csv
-review 583h52m 2 2> complaint
+review budget=583h52m exits=2 2> complaint
 grep -q 'a.csv and b.csv are identical' complaint
 test ! -s report
 
 rm b.csv
-review 583h52m 2
+review budget=583h52m exits=2
 test ! -s report
