@@ -170,7 +170,7 @@ Nothing can prove that the real history fits. A clock's error, a leg or `ambient
 - Each logger may be aboard at some second of the trip. Its clock error could put its last reading after its earliest joining, and its first before its latest leaving.
 - A log that's accepted has at least two readings, in rising order, and ends with a line break. It has no ASCII control character but tabs, carriage returns and line feeds. Its intervals run from each reading to the next, and hold just the temperatures between the two. Beyond an end, it shows just those between that reading and the allowed range, or none if the reading is allowed.
 
-**The exit code and the report's first word agree with the verdict, and its explanation adds up** ([src/main.stet](src/main.stet), [src/hold.stet](src/hold.stet), [src/history.stet](src/history.stet)).
+**The exit code and the report's first word agree with the verdict, and its explanation adds up** ([src/main.stet](src/main.stet), [src/hold.stet](src/hold.stet), [src/timeline.stet](src/timeline.stet)).
 
 - On any command line, the exit code is 0 only if the shipment is released and a report that opens with `RELEASE` was written, and 1 only if it's held and one that opens with `HOLD` was. Otherwise a run that finishes exits with 2. There's no verdict after a file couldn't be read or was refused.
 - A hold has a reason for just the bands that could be over. Its readings, gaps and clock error are each right, are never negative, and add up to the most. Clock error is found to decide just when exact clocks would meet every budget.

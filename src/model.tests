@@ -288,7 +288,7 @@ fn Drawn.stretch(self, start: Int, end: Int) -> Text {
   "{@time(start)} {@time(end)} {@length(end - start)}"
 }
 
-fn Drawn.history_lines(self) -> List<Text> {
+fn Drawn.timeline_lines(self) -> List<Text> {
   sightings = @bands().map(zone => (zone, @seen(zone)))
   uncovered = @uncovered()
   var lines = List<Text>()
@@ -422,7 +422,7 @@ pub fn outcome(shipment: Drawn) -> Outcome {
 
   lines.append(shipment.budget_lines(possible))
   if is_held { lines.append(shipment.hold_lines(possible)) }
-  lines.append(shipment.history_lines())
+  lines.append(shipment.timeline_lines())
   lines.append(shipment.logger_lines())
   lines.append(shipment.handover_lines())
   Outcome { exit_code: Int(is_held), lines }

@@ -1,7 +1,7 @@
 // Words an assessment for the reviewer.
 import printf
 import unicode
-import ./history
+import ./timeline
 import ./hold { Hold }
 import ./leg { Window }
 import ./logger { Tally }
@@ -22,7 +22,7 @@ pub fn write(shipment: Shipment, assessment: Assessment) -> Text {
     sections.push(reasons_to_hold(shipment, hold.explain(shipment, assessment)))
   }
 
-  sections.push(history_table(shipment))
+  sections.push(timeline_table(shipment))
   sections.push(logger_table(shipment) + open_ends(shipment))
   if handover_table(shipment) is some(handovers) { sections.push(handovers) }
   sections.join("\n")
@@ -110,8 +110,8 @@ fn reasons_to_hold(shipment: Shipment, held: Hold) -> Text {
   text
 }
 
-fn history_table(shipment: Shipment) -> Text {
-  events = history.events(shipment)
+fn timeline_table(shipment: Shipment) -> Text {
+  events = timeline.events(shipment)
   if events.is_empty() {
     return "The whole trip was covered and in range, whatever the clocks.\n"
   }

@@ -11,7 +11,7 @@ pub spec fn lists(events: [Event], band: Band?, second: Int) -> Bool {
 }
 
 // Each second that may be a gap or an excursion is listed as that, and no other second is.
-pub spec fn is_history_of(listed: [Event], shipment: Shipment) -> Bool {
+pub spec fn is_timeline_of(listed: [Event], shipment: Shipment) -> Bool {
   has_the_gaps = every second: Int {
     lists(listed, none, second) == (shipment.trip.has(second) and shipment.may_be_uncovered(second))
   }
@@ -29,8 +29,8 @@ pub spec fn charges(listed: [Event], shipment: Shipment, band: Band, second: Int
 }
 
 // A band's excursions, and the gaps unless it's spared, are all the time that's charged to it.
-pub proof fn history_adds_up_to_the_most(listed: [Event], shipment: Shipment) {
-  require is_history_of(listed, shipment)
+pub proof fn timeline_adds_up_to_the_most(listed: [Event], shipment: Shipment) {
+  require is_timeline_of(listed, shipment)
   claim every charge in shipment.assess().charges {
     charge.spent.most
       == shipment.trip.each_second().count(second => charges(listed, shipment, charge.band, second))
@@ -44,7 +44,7 @@ pub proof fn history_adds_up_to_the_most(listed: [Event], shipment: Shipment) {
 
 // Returns them in the order that they may have started.
 pub fn events(shipment: Shipment) -> List<Event> {
-  claim is_history_of(result, shipment)
+  claim is_timeline_of(result, shipment)
 
   seen = shipment.profile.bands.flat_map(band => excursions(shipment, band))
   prove every band in shipment.profile.bands {
