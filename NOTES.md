@@ -14,22 +14,13 @@ None.
 8. Doubtful input gets no verdict. That's a file that is missing, ambiguous or visibly damaged, or a log that's an exact copy of another, can't be from this trip or from its logger's leg, or has more or fewer readings than are listed for it. "Visibly" leaves out only damage that nothing in the input could show.
 
 ## Other rules that a user would notice
-- Each budget is for the time in its own band alone. Time in a far band doesn't spend a nearer band's budget.
 - A hold has its line on how gaps are charged whenever the trip may have a gap, even if `ambient` spares every band that it's held for.
 - A leg or a window includes its first second and not its last, so a logger that left at 08:30 and one that joined at 08:30 leave no gap and share no second.
 - Only `replaces` makes a swap. Two loggers that just give the same window may both be off the shipment in it.
 - A gap is called "gap with no logger aboard", ahead of its other names, if at any second of it no logger or swapping pair is surely aboard. "After" and "before" name both loggers of a pair that covers the neighboring second, each once, in the order of the table of loggers.
 - The table of handovers has a row for each joining, by `replaces` too, and each leaving that's given, in the order of the table of loggers, joining first.
-- A log is refused if its times don't strictly rise, if it has fewer than two readings, or if a temperature is blank, isn't a number or is below absolute zero.
-- A log is refused if its last line has no line break, since it may have been cut in the middle of a number.
-- A log is refused if a quoted cell has a line break, and either as many commas as a row or a time set off by commas or line breaks, since two stray quotes, such as ditto marks, may have swallowed readings.
-- A column's name or a cell is blank if it has only whitespace of any kind, such as tabs or no-break spaces.
 - Identical logs are named in the order of the command line, and only if the files have no other fault.
-- A column's name may be in any case, and a log is refused if two names differ only in case or in the spaces around them. Any number of names may be blank.
-- A log's blank lines are ignored. An unknown or repeated field in the shipment file is refused, and so is an arrival that isn't after the departure.
-- `readings` is written as an integer, so `null`, `"5"` and `5.0` are refused. A log with another number is refused with both numbers, even if it also lies outside the trip or has fewer than two.
+- Two columns have the same name even if they differ in case or in the spaces around them. Any number of names may be blank, and whitespace of any kind is blank, such as tabs or no-break spaces.
+- `readings` is written as an integer, so `null`, `"5"` and `5.0` are refused. A log with another number is refused with both numbers, even if it also lies outside the trip or has fewer than two. One with fewer than two gets neither number if the shipment file begins with a byte-order mark, or is too malformed for the number to be read.
 - A length of time is refused if it uses `ns`, or has a digit that could stand for less than a microsecond.
-- `max_interval` is compared with the stamps as written. A longer silence covers nothing, but an excursion at either end of it may have lasted all through it, even while another logger was in range.
 - A hold counts the time beyond a log's end that's out of range under "Readings". Where some clock error puts any of it inside the trip while that logger may be aboard, a line under the table of loggers says so, in that table's order, with a log's beginning before its end. The line says "when it joined" if the earliest joining is after departure, and "until it left" if the latest leaving is before arrival.
-- Time that's stamped outside the trip or its logger's leg is charged only as far as clock error could bring it inside.
-- The report gives all times in UTC, and lists the loggers by their first reading.
