@@ -115,6 +115,7 @@ proof fn ambient_keeps_the_total(given: Shipment, plain: Shipment) {
   claim seconds.count(second => given.may_be_out(second))
     == seconds.count(second => plain.may_be_out(second))
 
+  // The counts agree because each second does.
   logs_say_the_same(given, plain)
 }
 
